@@ -1,0 +1,26 @@
+// A building whose description has been checked: a tree of panels for each supply.
+import ./demand { Factor, Power }
+import ./phases { Phase }
+
+pub data Category { name: Text, factor: Factor }
+
+// The phases that a load is wired to.
+pub data Connection { a: Bool = false, b: Bool = false, c: Bool = false } where a or b or c
+
+pub fn Connection.has(self, phase: Phase) -> Bool {
+  match phase {
+    :a => @a
+    :b => @b
+    :c => @c
+  }
+}
+
+pub fn Connection.phase_count(self) -> Int { Int(@a) + Int(@b) + Int(@c) }
+
+// `category` is a position in the building's categories.
+pub data Load { category: Size, power: Power, connection: Connection }
+
+pub data Panel { name: Text, loads: List<Load> = [], subpanels: List<Panel> = [] }
+
+// `main_panels` are those that no other panel feeds.
+pub data Building { categories: List<Category>, main_panels: List<Panel> }

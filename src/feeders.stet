@@ -1,0 +1,207 @@
+// Works out the raw and the reduced load on every feeder.
+//
+// Only raw loads are passed up from a panel to the one that feeds it. They're kept in sixths of a
+// volt-ampere, so that a load divides exactly among one, two or three phases.
+import ./building { Building, Category, Load, Panel }
+import ./demand { Factor, Power, is_reduction }
+import ./phases { PerPhase, Phase, is_fair_split }
+
+part proofs/feeders
+
+// One category's load on a feeder, in whole volt-amperes. `category` is as in a Load.
+pub data Row { category: Size, raw: PerPhase, reduced: PerPhase }
+
+// The cable that supplies a panel. It has a row for each category that has any load below it.
+pub data Feeder { panel: Text, rows: List<Row>, subfeeders: List<Feeder> }
+
+// The combined size of a category's loads, in a panel and in all the panels below it.
+pub spec fn raw_below(panel: Panel, category: Int) -> Int {
+  claim result >= 0
+
+  panel.loads.sum(load => if load.category == category { load.power } else { 0 })
+    + panel.subpanels.sum(subpanel => raw_below(subpanel, category))
+}
+
+// The part of a load that's on a phase, in sixths of a volt-ampere, if it's in the category.
+pub spec fn sixths_of(load: Load, category: Int, phase: Phase) -> Int {
+  if load.category != category or not load.connection.has(phase) { return 0 }
+  match load.connection.phase_count() {
+    1 => 6 * load.power
+    2 => 3 * load.power
+    else => 2 * load.power
+  }
+}
+
+// The part of `raw_below` that's on a phase, in sixths of a volt-ampere.
+pub spec fn sixths_below(panel: Panel, category: Int, phase: Phase) -> Int {
+  panel.loads.sum(load => sixths_of(load, category, phase))
+    + panel.subpanels.sum(subpanel => sixths_below(subpanel, category, phase))
+}
+
+// A row's raw figures add up to the raw load below the panel, and each is less than 1 VA from its
+// phase's exact load. Its reduced figures are a fair split of what the factor makes of that total.
+pub spec fn is_right_row(row: Row, panel: Panel, factor: Factor) -> Bool {
+  total = raw_below(panel, row.category)
+  reduced = row.reduced.a + row.reduced.b + row.reduced.c
+  row.raw.a + row.raw.b + row.raw.c == total
+    and -6 < 6 * row.raw.a - sixths_below(panel, row.category, :a) < 6
+    and -6 < 6 * row.raw.b - sixths_below(panel, row.category, :b) < 6
+    and -6 < 6 * row.raw.c - sixths_below(panel, row.category, :c) < 6
+    and is_reduction(reduced, factor, total)
+    and is_fair_split(row.reduced, reduced, row.raw)
+}
+
+// Each category that has any load below the panel has one row, and that row is right.
+pub spec fn are_right_rows(rows: [Row], panel: Panel, categories: [Category]) -> Bool {
+  rows.map(row => row.category)
+      == range_list(0, categories.size).filter(category => raw_below(panel, category) > 0)
+    and every row in rows {
+      row.category < categories.size and is_right_row(row, panel, categories[row.category].factor)
+    }
+}
+
+// The rows are right for this panel, and so on for every panel below it.
+pub spec fn is_right_feeder(feeder: Feeder, panel: Panel, categories: [Category]) -> Bool {
+  feeder.panel == panel.name
+    and are_right_rows(feeder.rows, panel, categories)
+    and feeder.subfeeders.size == panel.subpanels.size
+    and every at, subpanel in panel.subpanels {
+      is_right_feeder(feeder.subfeeders[at], subpanel, categories)
+    }
+}
+
+// In no category is a feeder's reduced whole less than that of a feeder that it supplies.
+pub proof fn a_feeder_covers_its_subfeeder(
+  panel: Panel,
+  row: Row,
+  subpanel: Panel,
+  subrow: Row,
+  factor: Factor,
+) {
+  require panel.subpanels.has(subpanel) and row.category == subrow.category
+  require is_right_row(row, panel, factor) and is_right_row(subrow, subpanel, factor)
+  claim row.reduced.total() >= subrow.reduced.total()
+
+  category = row.category
+  prove raw_below(subpanel, category) <= raw_below(panel, category)
+  demand.more_load_never_counts_less(
+    factor,
+    raw_below(subpanel, category),
+    raw_below(panel, category),
+  )
+}
+
+// Returns the feeder of each main panel.
+pub fn calculate(building: Building) -> List<Feeder> {
+  claim result.size == building.main_panels.size
+  claim every at, panel in building.main_panels {
+    is_right_feeder(result[at], panel, building.categories)
+  }
+
+  building.main_panels.map(panel => feed(panel, building.categories).feeder)
+}
+
+// A feeder, and the raw load that it passes upward: sixths of a volt-ampere for each category.
+data Fed { feeder: Feeder, sixths: List<PerPhase> }
+
+fn feed(panel: Panel, categories: [Category]) -> Fed {
+  claim is_right_feeder(result.feeder, panel, categories)
+  claim result.sixths.size == categories.size
+  claim every category, sixths in result.sixths { is_load_below(sixths, panel, category) }
+
+  var sixths = add_up(panel.loads, categories.size), subfeeders = List<Feeder>()
+  for at, subpanel in panel.subpanels {
+    invariant sixths.size == categories.size and subfeeders.size == at
+    invariant every i in 0..at {
+      is_right_feeder(subfeeders[i], panel.subpanels[i], categories)
+    }
+
+    invariant every category, sum in sixths {
+      is_sum(sum, panel.loads, panel.subpanels[..at], category)
+    }
+
+    Fed { feeder, sixths: below } = take feed(subpanel, categories)
+    sixths = combine(sixths, below)
+    subfeeders.push(feeder)
+  }
+
+  rows = make_rows(sixths, categories)
+  proof rows_are_right(rows, sixths, panel, categories)
+  Fed { feeder: Feeder { panel: panel.name, rows, subfeeders }, sixths }
+}
+
+fn add_up(loads: [Load], category_count: Size) -> List<PerPhase> {
+  claim result.size == category_count
+  claim every category, sum in result { is_sum(sum, loads, [], category) }
+
+  var sixths = List.filled(category_count, PerPhase {})
+  for at, load in loads {
+    invariant sixths.size == category_count
+    invariant every category, sum in sixths { is_sum(sum, loads[..at], [], category) }
+
+    sixths[load.category] = sixths[load.category].plus(spread(load))
+  }
+
+  sixths
+}
+
+// Divides a load equally among its phases, in sixths of a volt-ampere.
+fn spread(load: Load) -> PerPhase {
+  claim result.a == sixths_of(load, load.category, :a)
+  claim result.b == sixths_of(load, load.category, :b)
+  claim result.c == sixths_of(load, load.category, :c)
+
+  wired = load.connection
+  part = load.power * (6 / wired.phase_count())
+  PerPhase { a: part * Int(wired.a), b: part * Int(wired.b), c: part * Int(wired.c) }
+}
+
+fn combine(left: [PerPhase], right: [PerPhase]) -> List<PerPhase> {
+  List.filled_by(left.size, category => left[category].plus(right[category]))
+}
+
+fn make_rows(sixths: [PerPhase], categories: [Category]) -> List<Row> {
+  claim result.map(row => row.category)
+    == range_list(0, sixths.size).filter(category => is_loaded(sixths[category]))
+  claim every row in result { is_row_from(row, sixths, categories) }
+
+  var rows = List<Row>()
+  for category, load in sixths {
+    if load.total() > 0 {
+      rows.push(make_row(category, load, categories[category].factor))
+    }
+  }
+
+  rows
+}
+
+// The reduced whole is shared by the raw figures as they're printed, so that a reader can check it.
+fn make_row(category: Size, sixths: PerPhase, factor: Factor) -> Row {
+  claim result.category == category and is_row_for(result, sixths, factor)
+
+  total: Power = sixths.total() / 6
+  raw = phases.share(total, sixths)
+  Row { category, raw, reduced: phases.share(factor.reduce(total), raw) }
+}
+
+// The raw load of all categories together.
+pub fn Feeder.raw(self) -> PerPhase {
+  claim every phase: Phase { result.on(phase) == @rows.sum(row => row.raw.on(phase)) }
+
+  total_of(@rows.map(row => row.raw))
+}
+
+// The reduced load of all categories together, which is what the cable has to carry.
+pub fn Feeder.reduced(self) -> PerPhase {
+  claim every phase: Phase { result.on(phase) == @rows.sum(row => row.reduced.on(phase)) }
+
+  total_of(@rows.map(row => row.reduced))
+}
+
+fn total_of(amounts: [PerPhase]) -> PerPhase {
+  PerPhase {
+    a: amounts.sum(amount => amount.a),
+    b: amounts.sum(amount => amount.b),
+    c: amounts.sum(amount => amount.c),
+  }
+}

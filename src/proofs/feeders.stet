@@ -1,0 +1,84 @@
+// The terms and lemmas that connect the steps in feeders.stet to its claims.
+part of feeders
+
+spec fn sixths_in(loads: [Load], subpanels: [Panel], category: Int, phase: Phase) -> Int {
+  loads.sum(load => sixths_of(load, category, phase))
+    + subpanels.sum(subpanel => sixths_below(subpanel, category, phase))
+}
+
+spec fn is_sum(sixths: PerPhase, loads: [Load], subpanels: [Panel], category: Int) -> Bool {
+  sixths.a == sixths_in(loads, subpanels, category, :a)
+    and sixths.b == sixths_in(loads, subpanels, category, :b)
+    and sixths.c == sixths_in(loads, subpanels, category, :c)
+}
+
+spec fn is_load_below(sixths: PerPhase, panel: Panel, category: Int) -> Bool {
+  sixths.a == sixths_below(panel, category, :a)
+    and sixths.b == sixths_below(panel, category, :b)
+    and sixths.c == sixths_below(panel, category, :c)
+}
+
+spec fn is_loaded(sixths: PerPhase) -> Bool { sixths.a + sixths.b + sixths.c > 0 }
+
+spec fn is_row_for(row: Row, sixths: PerPhase, factor: Factor) -> Bool {
+  total = (sixths.a + sixths.b + sixths.c) / 6
+  reduced = row.reduced.a + row.reduced.b + row.reduced.c
+  is_fair_split(row.raw, total, sixths)
+    and is_reduction(reduced, factor, total)
+    and is_fair_split(row.reduced, reduced, row.raw)
+}
+
+spec fn is_row_from(row: Row, sixths: [PerPhase], categories: [Category]) -> Bool {
+  row.category < sixths.size
+    and row.category < categories.size
+    and is_row_for(row, sixths[row.category], categories[row.category].factor)
+}
+
+proof fn loads_divide_exactly(loads: [Load], category: Int) {
+  claim loads.sum(load => sixths_of(load, category, :a))
+      + loads.sum(load => sixths_of(load, category, :b))
+      + loads.sum(load => sixths_of(load, category, :c))
+    == 6 * loads.sum(load => if load.category == category { load.power } else { 0 })
+}
+
+// No power is lost or gained in dividing loads among their phases.
+proof fn phases_hold_everything(panel: Panel, category: Int) {
+  claim sixths_below(panel, category, :a)
+      + sixths_below(panel, category, :b)
+      + sixths_below(panel, category, :c)
+    == 6 * raw_below(panel, category)
+
+  loads_divide_exactly(panel.loads, category)
+  prove every subpanel in panel.subpanels {
+    sixths_below(subpanel, category, :a)
+        + sixths_below(subpanel, category, :b)
+        + sixths_below(subpanel, category, :c)
+      == 6 * raw_below(subpanel, category)
+  } by {
+    phases_hold_everything(subpanel, category)
+  }
+}
+
+proof fn row_is_right(row: Row, sixths: PerPhase, panel: Panel, factor: Factor) {
+  require is_load_below(sixths, panel, row.category), is_row_for(row, sixths, factor)
+  claim is_right_row(row, panel, factor)
+
+  phases_hold_everything(panel, row.category)
+}
+
+proof fn rows_are_right(rows: [Row], sixths: [PerPhase], panel: Panel, categories: [Category]) {
+  require sixths.size == categories.size
+  require every category, sum in sixths { is_load_below(sum, panel, category) }
+  require rows.map(row => row.category)
+    == range_list(0, sixths.size).filter(category => is_loaded(sixths[category]))
+  require every row in rows { is_row_from(row, sixths, categories) }
+  claim are_right_rows(rows, panel, categories)
+
+  prove every category, sum in sixths { is_loaded(sum) == (raw_below(panel, category) > 0) } by {
+    phases_hold_everything(panel, category)
+  }
+
+  prove every row in rows { is_right_row(row, panel, categories[row.category].factor) } by {
+    row_is_right(row, sixths[row.category], panel, categories[row.category].factor)
+  }
+}
