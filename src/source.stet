@@ -44,12 +44,15 @@ pub fn Reader.expect_symbol(edit self, symbol: Str) {
 // Consumes the letters, digits and underscores that come next, if there are any.
 pub fn Reader.word(edit self) -> Text { @eat_while(is_word_char) }
 
+// Returns what `word` would, without consuming it.
+pub fn Reader.peek_word(self) -> Text {
+  var ahead = copy self
+  ahead.word()
+}
+
 // Consumes the keyword if it comes next as a whole word.
 pub fn Reader.eat_keyword(edit self, keyword: Str) -> Bool {
-  _ = @peek()
-  rest = @scanner.rest.strip_prefix(keyword) else return false
-  if scan.new(rest).peek() is some(next) and is_word_char(next) { return false }
-  @scanner.eat(keyword)
+  @peek_word() == keyword and @eat(keyword)
 }
 
 pub fn Reader.expect_keyword(edit self, keyword: Str) {

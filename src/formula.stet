@@ -1,0 +1,90 @@
+// Reads a formula, such as `24 * 58 VA / 0.9`, and works it out as it goes.
+import ./amount { Amount, Operator, Undefined }
+import ./fraction { Fraction }
+import ./source { Reader }
+
+table Unit | symbol: Str | volt_amperes: Int {
+  single   | "VA"        | 1
+  kilo     | "kVA"       | 1_000
+  mega     | "MVA"       | 1_000_000
+}
+
+const max_nesting = 100
+
+// The words that can come straight after a formula.
+const following_words: List<Text> = ["at", "on"]
+
+pub fn read_formula(edit reader: Reader) -> Amount {
+  read_sum(edit reader) catch e {
+    fail match e {
+      source.Mistake(mistake) => mistake
+      Undefined(undefined) => reader.mistake(undefined.reason)
+      TooDeep(_) => reader.mistake("this formula is nested more than {max_nesting} deep")
+    }
+  }
+}
+
+fn read_sum(edit reader: Reader) -> Amount {
+  max_depth max_nesting + 1
+
+  var sum = read_product(edit reader)
+  while eat_operator(edit reader, [:plus, :minus]) is some(operator) {
+    sum = sum.apply(operator, read_product(edit reader))
+  }
+
+  sum
+}
+
+fn read_product(edit reader: Reader) -> Amount {
+  var product = read_operand(edit reader)
+  while eat_operator(edit reader, [:times, :divide]) is some(operator) {
+    product = product.apply(operator, read_operand(edit reader))
+  }
+
+  product
+}
+
+fn eat_operator(edit reader: Reader, operators: [Operator]) -> Operator? {
+  for operator in operators {
+    if reader.eat(operator.symbol) { return operator }
+  }
+
+  none
+}
+
+fn read_operand(edit reader: Reader) -> Amount {
+  if reader.eat("(") {
+    inner = read_sum(edit reader)
+    reader.expect_symbol(")")
+    return inner
+  }
+
+  read_literal(edit reader)
+}
+
+// Reads a number, and its unit or percent sign if it has one.
+fn read_literal(edit reader: Reader) -> Amount {
+  numeral = reader.numeral()
+  if numeral.is_empty() { fail reader.unexpected("a number") }
+  value = Fraction.read(numeral) else fail reader.mistake("can't read '{numeral}' as a number")
+
+  if reader.eat("%") {
+    return Amount { kind: :percentage, value }.apply(:divide, Amount {
+      kind: :number,
+      value: Fraction.whole(100),
+    })
+  }
+
+  for unit in Unit.all {
+    if reader.eat_keyword(unit.symbol) {
+      return Amount { kind: :power, value: value.times(Fraction.whole(unit.volt_amperes)) }
+    }
+  }
+
+  word = reader.peek_word()
+  if not word.is_empty() and not following_words.has(word) {
+    fail reader.mistake("'{word}' isn't a unit: use VA, kVA or MVA")
+  }
+
+  Amount { kind: :number, value }
+}

@@ -1,0 +1,64 @@
+import ./amount { Kind }
+
+fn value_of(text: Str) -> Amount {
+  var reader = Reader(text)
+  amount = read_formula(edit reader)
+  reader.end_statement()
+  amount
+}
+
+fn exactly(kind: Kind, numeral: Str) -> Amount {
+  Amount { kind, value: Fraction.read(numeral) else panic("that's a numeral") }
+}
+
+fn problem_with(text: Str) -> Text {
+  _ = value_of(text) catch mistake { return mistake.message }
+  "none"
+}
+
+test "a number may have a unit or a percent sign" {
+  expect value_of("12") == exactly(:number, "12")
+  expect value_of("12.5%") == exactly(:percentage, "0.125")
+  expect value_of(each("1500 VA", "1.5kVA", "0.0015 MVA")) == exactly(:power, "1500")
+}
+
+test "products come before sums, and each goes from left to right" {
+  expect value_of("2 + 3 * 4") == exactly(:number, "14")
+  expect value_of("(2 + 3) * 4") == exactly(:number, "20")
+  expect value_of("10 - 3 - 2") == exactly(:number, "5")
+  expect value_of("24 / 4 / 2") == exactly(:number, "3")
+}
+
+test "nothing is rounded along the way" {
+  expect value_of("1 kVA / 3 * 3") == exactly(:power, "1000")
+  expect value_of("1 VA - 5 VA + 6 VA") == exactly(:power, "2")
+}
+
+test "a result's kind follows from its operands" {
+  expect value_of(each("12 * 100 VA", "125% * 960 VA", "960 VA / 80%")) == exactly(:power, "1200")
+  expect value_of(each("50% * 50%", "50% / 2", "20% / 80%")) == exactly(:percentage, "0.25")
+  expect value_of("3 kVA / 500 VA") == exactly(:number, "6")
+}
+
+test "kinds that make no sense together are refused" {
+  expect problem_with("1 kVA + 25%") == "can't work out a power + a percentage"
+  expect problem_with("1 kVA - 200") == "can't work out a power - a plain number"
+  expect problem_with("2 VA * 2 VA") == "can't work out a power * a power"
+  expect problem_with("1/2 kVA") == "can't work out a plain number / a power"
+}
+
+test "a malformed formula is refused" {
+  expect problem_with("1 VA / (2 - 2)") == "can't divide by zero"
+  expect problem_with("3 kW") == "'kW' isn't a unit: use VA, kVA or MVA"
+  expect problem_with("3 mVA") == "'mVA' isn't a unit: use VA, kVA or MVA"
+  expect problem_with("1.2.3") == "can't read '1.2.3' as a number"
+  expect problem_with("-3 VA") == "expected a number, but found '-3'"
+  expect problem_with("(1 + 2") == "expected ')', but found the end of the line"
+}
+
+test "a formula can't exhaust the stack or the memory" {
+  expect value_of("(".repeat(100) + "1" + ")".repeat(100)) == exactly(:number, "1")
+  expect problem_with("(".repeat(101)) == "this formula is nested more than 100 deep"
+  expect problem_with("9" + " * 9".repeat(2_000))
+    == "this has too many digits to be worked out exactly"
+}
