@@ -20,6 +20,13 @@ pub fn Reader.start_statement(edit self) -> Bool {
   @peek() is not none
 }
 
+// Like `start_statement`, inside a block that has to be closed before the text ends.
+pub fn Reader.continue_block(edit self, opening_line: Int) {
+  if not @start_statement() {
+    fail Mistake { line: opening_line, message: "this '\{' is never closed" }
+  }
+}
+
 // A statement ends with its line, or with the brace that closes its block.
 pub fn Reader.is_at_statement_end(edit self) -> Bool { @peek() is none | some('\n' | '}') }
 

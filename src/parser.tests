@@ -1,0 +1,64 @@
+fn factor_in(text: Str) -> Factor { parse(text).categories[0].category.factor }
+
+fn problem_with(text: Str) -> Text {
+  _ = parse(text) catch mistake { return "{mistake.line}: {mistake.message}" }
+  "none"
+}
+
+// The first tier is on line 2.
+fn with_tiers(tiers: [Str]) -> Text { "category c \{\n" + tiers.join("\n") + "\n}" }
+
+test "a category may have one percentage for everything" {
+  expect factor_in(each("category motors at 125%", `category motors { rest at 125% }`))
+    == Factor { tiers: [], rest: 1_250_000 }
+}
+
+test "a tier is given by its width or by its end" {
+  text = with_tiers([
+    each("first 3 kVA at 100%", "up to 3000 VA at 100%"),
+    each("next 117 kVA at 35%", "up to 120 kVA at 35%"),
+    "rest at 25%",
+  ])
+  expect factor_in(text) == Factor {
+    tiers: [Tier { up_to: 3_000, rate: 1_000_000 }, Tier { up_to: 120_000, rate: 350_000 }],
+    rest: 250_000,
+  }
+}
+
+test "a percentage is rounded up" { expect factor_in("category c at 100% / 3").rest == 333_334 }
+
+test "tiers have to cover every total once" {
+  first = "first 3 kVA at 100%"
+  expect problem_with(with_tiers([first])) == "3: expected 'next', 'up to' or 'rest', but found '}'"
+  expect problem_with(with_tiers([first, first]))
+    == "3: expected 'next', 'up to' or 'rest', but found 'first'"
+  expect problem_with(with_tiers(["next 3 kVA at 9%"]))
+    == "2: expected 'first', 'up to' or 'rest', but found 'next'"
+  expect problem_with(with_tiers([first, each("up to 3 kVA at 9%", "next 0 VA at 9%")]))
+    == "3: this tier has to end above 3,000 VA, where it begins"
+  expect problem_with(with_tiers(["rest at 9%", first]))
+    == "3: expected '}' after the 'rest' tier, but found 'first'"
+}
+
+test "a missing unit or percent sign is never guessed" {
+  expect problem_with("category c at 35")
+    == "1: expected a percentage, such as 35%, but found a plain number"
+  expect problem_with(with_tiers(["first 3 at 100%"]))
+    == "2: expected a tier's size, such as 3 kVA, but found a plain number"
+}
+
+test "a value that's out of range is refused" {
+  expect problem_with("category c at 10000%") == "none"
+  expect problem_with("category c at 10000.00001%") == "1: a percentage can't be above 10,000%"
+  expect problem_with("category c at 5% - 6%") == "1: this works out to less than zero"
+  expect problem_with(with_tiers(["first 0.5 VA at 9%"]))
+    == "2: a tier's size has to be a whole number of VA"
+  expect problem_with(with_tiers(["first 1000000 MVA at 9%", "next 1 VA at 9%"]))
+    == "3: a power can't be above 1,000,000,000,000 VA"
+}
+
+test "a malformed category is refused" {
+  expect problem_with("category c") == "1: expected 'at' or '\{', but found the end of the line"
+  expect problem_with("category c at 5% 6%") == "1: expected the end of the line, but found '6'"
+  expect problem_with("\ncategory c \{\nrest at 5%\n") == "2: this '\{' is never closed"
+}
