@@ -1,28 +1,118 @@
 // Reads the statements of a description. Names are looked up later, so they can come in any order.
 import ./amount { Kind }
-import ./building { Category }
+import ./building { Category, Connection }
 import ./demand { Factor, Power, Rate, Tier, full_rate, max_power, max_rate }
 import ./formula
 import ./fraction { Fraction }
+import ./phases { Phase }
 import ./source { Reader }
 
 pub data CategoryStatement { line: Int, category: Category }
 
-// The statements, in the order that they were written.
-pub data Description { categories: List<CategoryStatement> = [] }
+pub data PanelStatement { line: Int, name: Text }
 
-type Parser { reader: Reader, description: Description = Description {} }
+// `panel` is the position of the panel that the statement is in.
+pub data LoadStatement {
+  line: Int,
+  panel: Size,
+  category: Text,
+  power: Power,
+  connection: Connection,
+}
+
+// Says that the panel at the position `panel` supplies the one called `subpanel`.
+pub data FeedStatement { line: Int, panel: Size, subpanel: Text }
+
+// The statements, in the order that they were written.
+pub data Description {
+  categories: List<CategoryStatement> = [],
+  panels: List<PanelStatement> = [],
+  loads: List<LoadStatement> = [],
+  feeds: List<FeedStatement> = [],
+}
+
+type Parser {
+  reader: Reader,
+  description: Description = Description {},
+  open_panels: List<Size> = [],  // The innermost is last.
+}
 
 pub fn parse(text: Str) -> Description {
   var parser = Parser { reader: Reader(text) }
-  while parser.reader.start_statement() { parser.read_statement() }
+  while parser.reader.start_statement() {
+    parser.read_top_statement()
+    while parser.open_panels.last() is some(panel) { parser.read_statement_in(panel) }
+  }
+
   take parser.description
 }
 
-fn Parser.read_statement(edit self) {
-  @reader.expect_keyword("category")
-  @read_category()
+fn Parser.read_top_statement(edit self) {
+  if @reader.eat_keyword("panel") { return @open_panel() }
+
+  if @reader.eat_keyword("category") {
+    @read_category()
+  } else {
+    fail @reader.unexpected("'category' or 'panel'")
+  }
+
   @reader.end_statement()
+}
+
+fn Parser.read_statement_in(edit self, panel: Size) {
+  @reader.continue_block(@description.panels[panel].line)
+  if @reader.eat_keyword("panel") { return @open_panel() }
+
+  if @reader.eat_keyword("load") {
+    @read_load(panel)
+  } else if @reader.eat("}") {
+    _ = @open_panels.pop()
+  } else {
+    fail @reader.unexpected("'load', 'panel' or '}'")
+  }
+
+  @reader.end_statement()
+}
+
+// panel NAME {
+fn Parser.open_panel(edit self) {
+  line = @reader.line
+  name = @reader.name("panel")
+  @reader.expect_symbol("\{")
+  if @open_panels.last() is some(panel) {
+    @description.feeds.push(FeedStatement { line, panel, subpanel: name })
+  }
+
+  @open_panels.push(@description.panels.size)
+  @description.panels.push(PanelStatement { line, name })
+}
+
+// load CATEGORY SIZE on PHASES
+fn Parser.read_load(edit self, panel: Size) {
+  line = @reader.line
+  category = @reader.name("category")
+  power = @to_power(@read_value(:power, "a load's size, such as 1200 VA"))
+  @reader.expect_keyword("on")
+  connection = @read_connection()
+  @description.loads.push(LoadStatement { line, panel, category, power, connection })
+}
+
+fn Parser.read_connection(edit self) -> Connection {
+  var wired = Set<Phase>()
+  while wired.is_empty() or not @reader.is_at_statement_end() {
+    phase = @read_phase()
+    if not wired.add(phase) { fail @reader.mistake("phase {phase.letter} is listed twice") }
+  }
+
+  Connection { a: wired.has(:a), b: wired.has(:b), c: wired.has(:c) }
+}
+
+fn Parser.read_phase(edit self) -> Phase {
+  for phase in Phase.all {
+    if @reader.eat_keyword(phase.letter) { return phase }
+  }
+
+  fail @reader.unexpected("phases with spaces between them, as in 'on A B C'")
 }
 
 // category NAME at RATE, or category NAME { TIERS }

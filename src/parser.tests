@@ -62,3 +62,63 @@ test "a malformed category is refused" {
   expect problem_with("category c at 5% 6%") == "1: expected the end of the line, but found '6'"
   expect problem_with("\ncategory c \{\nrest at 5%\n") == "2: this '\{' is never closed"
 }
+
+// The statement is on line 2.
+fn in_panel(statement: Str) -> Text { "panel Main \{\n{statement}\n}" }
+
+test "a load belongs to the innermost panel that's open" {
+  text = """
+    panel Main \{
+      panel Sub \{ load heat 2 kVA on C A }
+      load lights 10 * 58 VA on B
+    }
+    panel Spare \{}
+    """
+  expect parse(text) == Description {
+    panels: [
+      PanelStatement { line: 1, name: "Main" },
+      PanelStatement { line: 2, name: "Sub" },
+      PanelStatement { line: 5, name: "Spare" },
+    ],
+    loads: [
+      LoadStatement {
+        line: 2,
+        panel: 1,
+        category: "heat",
+        power: 2_000,
+        connection: Connection { a: true, c: true },
+      },
+      LoadStatement {
+        line: 3,
+        panel: 0,
+        category: "lights",
+        power: 580,
+        connection: Connection { b: true },
+      },
+    ],
+    feeds: [FeedStatement { line: 2, panel: 0, subpanel: "Sub" }],
+  }
+}
+
+test "a load's size is rounded up to a whole volt-ampere" {
+  expect parse(in_panel("load c 100 VA / 0.9 on A")).loads[0].power == 112
+}
+
+test "a load needs a size and its phases" {
+  no_phase = "2: expected phases with spaces between them, as in 'on A B C', but found"
+  expect problem_with(in_panel("load c 5 on A"))
+    == "2: expected a load's size, such as 1200 VA, but found a plain number"
+  expect problem_with(in_panel("load c 5 VA")) == "2: expected 'on', but found the end of the line"
+  expect problem_with(in_panel("load c 5 VA on")) == "{no_phase} the end of the line"
+  expect problem_with(in_panel("load c 5 VA on AB")) == "{no_phase} 'AB'"
+  expect problem_with(in_panel("load c 5 VA on A D")) == "{no_phase} 'D'"
+  expect problem_with(in_panel("load c 5 VA on A B A")) == "2: phase A is listed twice"
+}
+
+test "a statement that's out of place is refused" {
+  expect problem_with("load c 5 VA on A") == "1: expected 'category' or 'panel', but found 'load'"
+  expect problem_with("panel Main \{}\n}") == "2: expected 'category' or 'panel', but found '}'"
+  expect problem_with(in_panel("category c at 5%"))
+    == "2: expected 'load', 'panel' or '}', but found 'category'"
+  expect problem_with(in_panel("panel Sub \{")) == "1: this '\{' is never closed"
+}
