@@ -1,0 +1,62 @@
+import ./building { Connection }
+
+fn building_of(lines: [Str]) -> Building { connect(parser.parse(lines.join("\n"))) }
+
+fn problem_with(lines: [Str]) -> Text {
+  _ = building_of(lines) catch mistake { return "{mistake.line}: {mistake.message}" }
+  "none"
+}
+
+test "panels form a tree, and a category may be defined after it's used" {
+  built = building_of([
+    `category lights at 100%`,
+    `panel Main { panel Sub { load heat 5 VA on B } }`,
+    `panel Shed {}`,
+    `category heat at 100%`,
+  ])
+  heater = Load { category: 1, power: 5, connection: Connection { b: true } }
+  expect built.categories.map(category => category.name) == ["lights", "heat"]
+  expect built.main_panels == [
+    Panel { name: "Main", subpanels: [Panel { name: "Sub", loads: [heater] }] },
+    Panel { name: "Shed" },
+  ]
+}
+
+test "an undefined category is refused at its first use, even by a load of nothing" {
+  expect problem_with([
+    `category heat at 100%`,
+    `panel Main {`,
+    `  panel Sub { load Heat 0 VA on A }`,
+    `  load lights 5 VA on A`,
+    `}`,
+  ]) == "3: category 'Heat' isn't defined"
+}
+
+test "a name can't be defined twice" {
+  expect problem_with([`category c at 1%`, `category "c" at 2%`])
+    == "2: category 'c' is already defined, on line 1"
+  expect problem_with([`panel Main {`, `panel Main {}`, `}`])
+    == "2: panel 'Main' is already defined, on line 1"
+}
+
+test "a file with no panels is refused" {
+  expect problem_with([each("", "category c at 1%")]) == "1: this file describes no panels"
+}
+
+test "the loads together have to stay in range" {
+  expect problem_with([
+    `category c at 1%`,
+    `panel Main { load c 1000000 MVA on A`,
+    `  panel Sub { load c 1 VA on B }`,
+    `}`,
+  ]) == "3: the loads add up to more than 1,000,000,000,000 VA"
+}
+
+fn nested(levels: Size) -> Text {
+  List.filled_by(levels, level => "panel P{level} \{\n").join("") + "}".repeat(levels)
+}
+
+test "panels can't be nested so deep that the stack would overflow" {
+  expect problem_with([nested(1_000)]) == "none"
+  expect problem_with([nested(1_001)]) == "1001: panels can't be nested more than 1,000 deep"
+}
