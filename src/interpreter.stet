@@ -1,0 +1,36 @@
+// Turns the bytes of a description into its report, without using any port.
+import ./feeders
+import ./parser
+import ./report
+import ./source { Mistake }
+import ./wiring
+
+// Fails with the first mistake that it finds.
+pub fn interpret(input: [u8]) -> Text {
+  building = wiring.connect(parser.parse(decode(input)))
+  report.format(feeders.calculate(building), building.categories)
+}
+
+// Says where the mistake is, as compilers do, and then shows the offending line.
+pub fn describe(mistake: Mistake, file_name: Str, input: [u8]) -> Text {
+  heading = "{file_name}:{mistake.line}: {mistake.message}"
+  offending = split_lines(input)[mistake.line - 1].utf8_lossy()
+  if offending.is_blank() { heading } else { "{heading}\n  {mistake.line} | {offending.trim()}" }
+}
+
+fn decode(input: [u8]) -> Text {
+  var text = ""
+  for at, bytes in split_lines(input) {
+    line = bytes.utf8() else fail Mistake { line: at + 1, message: "this line isn't UTF-8" }
+    if at > 0 { text.push('\n') }
+    text.add(line)
+  }
+
+  text
+}
+
+// A lone CR ends a line too. Otherwise a comment could hide a load that an editor shows below it.
+fn split_lines(input: [u8]) -> List<List<u8>> {
+  without_mark = input.strip_prefix("\u{feff}") else input
+  without_mark.replace("\r\n", "\n").replace("\r", "\n").split('\n').map(line => copy line)
+}

@@ -1,0 +1,45 @@
+import tasks
+
+const flats: Str = embed "../examples/flats.panels"
+
+fn outcome(input: [u8]) -> Text {
+  interpret(input) catch mistake { describe(mistake, "f", input) }
+}
+
+test "any editor's line endings and byte-order mark are accepted" {
+  saved = each("", "\u{feff}") + flats.replace("\n", each("\r\n", "\r"))
+  expect interpret(saved) == interpret(flats)
+}
+
+test "lines are counted the same way, whatever ends them" {
+  input = ["# one", "", "  three  ", ""].join(each("\n", "\r\n", "\r"))
+  expect outcome(input) == "f:3: expected 'category' or 'panel', but found 'three'\n  3 | three"
+}
+
+test "a line that isn't UTF-8 is a mistake" {
+  expect outcome(concat(["\n# K", [0xfc], "che"]))
+    == "f:2: this line isn't UTF-8\n  2 | # K\u{fffd}che"
+}
+
+test "an empty file has no line to show" {
+  expect outcome("") == "f:1: this file describes no panels"
+}
+
+test "a panel with no loads is still reported" {
+  expect interpret(`panel Spare {}`).lines() == [
+    "Feeder to Spare, from the supply  VA       A  B  C  Total",
+    "  ALL LOADS                       raw      0  0  0      0",
+    "                                  reduced  0  0  0      0",
+  ]
+}
+
+// Changes one byte of a valid input, or truncates the input there.
+test "damaged input neither hangs nor panics" (position: u16, new_byte: u8?) {
+  var input = copy flats.bytes
+  index = Int(position) % input.size
+  if new_byte is some(byte) { input[index] = byte } else { input.truncate(index) }
+  _ = tasks.isolated(
+    limits: tasks.Limits { cpu: :total(1s), memory: 1 << 28 },
+    () => outcome(input).size,
+  )
+}
