@@ -37,6 +37,16 @@ test "an undefined category stops the run with the offending line" with scenario
   })
 }
 
+test "a panel that contains itself stops the run with the offending line" with scenarios {
+  input = "panel Main \{ feed Sub }\npanel Sub \{\n  feed Main\n}\n"
+  with_tool(() => {
+    expect run_command("", input: input) == CommandResult {
+      exit_code: 1,
+      stderr: "<stdin>:3: panel 'Main' contains itself: Main > Sub > Main\n  3 | feed Main\n",
+    }
+  })
+}
+
 test "a missing file or a wrong option exits with 2" with scenarios {
   with_tool(() => {
     expect run_command("x")

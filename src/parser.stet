@@ -20,7 +20,8 @@ pub data LoadStatement {
   connection: Connection,
 }
 
-// Says that the panel at the position `panel` supplies the one called `subpanel`.
+// Says that the panel at the position `panel` supplies the one called `subpanel`. It comes from a
+// `feed` statement, or from a panel that's written inside another.
 pub data FeedStatement { line: Int, panel: Size, subpanel: Text }
 
 // The statements, in the order that they were written.
@@ -65,10 +66,12 @@ fn Parser.read_statement_in(edit self, panel: Size) {
 
   if @reader.eat_keyword("load") {
     @read_load(panel)
+  } else if @reader.eat_keyword("feed") {
+    @add_feed(panel, subpanel: @reader.name("panel"))
   } else if @reader.eat("}") {
     _ = @open_panels.pop()
   } else {
-    fail @reader.unexpected("'load', 'panel' or '}'")
+    fail @reader.unexpected("'load', 'feed', 'panel' or '}'")
   }
 
   @reader.end_statement()
@@ -79,12 +82,14 @@ fn Parser.open_panel(edit self) {
   line = @reader.line
   name = @reader.name("panel")
   @reader.expect_symbol("\{")
-  if @open_panels.last() is some(panel) {
-    @description.feeds.push(FeedStatement { line, panel, subpanel: name })
-  }
+  if @open_panels.last() is some(panel) { @add_feed(panel, subpanel: name) }
 
   @open_panels.push(@description.panels.size)
   @description.panels.push(PanelStatement { line, name })
+}
+
+fn Parser.add_feed(edit self, panel: Size, subpanel: Str) {
+  @description.feeds.push(FeedStatement { line: @reader.line, panel, subpanel })
 }
 
 // load CATEGORY SIZE on PHASES

@@ -119,6 +119,6 @@ test "a statement that's out of place is refused" {
   expect problem_with("load c 5 VA on A") == "1: expected 'category' or 'panel', but found 'load'"
   expect problem_with("panel Main \{}\n}") == "2: expected 'category' or 'panel', but found '}'"
   expect problem_with(in_panel("category c at 5%"))
-    == "2: expected 'load', 'panel' or '}', but found 'category'"
+    == "2: expected 'load', 'feed', 'panel' or '}', but found 'category'"
   expect problem_with(in_panel("panel Sub \{")) == "1: this '\{' is never closed"
 }

@@ -1,4 +1,5 @@
 // Looks up the names in a description, and connects its panels into a building.
+import graph
 import ./building { Building, Load, Panel }
 import ./demand { max_power }
 import ./parser { Description }
@@ -23,6 +24,7 @@ pub fn connect(description: Description) -> Building {
 
   loads = loads_by_panel(description, categories)
   links = links_by_panel(description, panels)
+  refuse_cycles(description, links)
   Building {
     categories: description.categories.map(statement => statement.category),
     main_panels: find_main_panels(description, panels)
@@ -79,10 +81,40 @@ fn links_by_panel(description: Description, panels: Map<Text, Size>) -> List<Lis
   links
 }
 
-// Returns the panels that no other feeds.
+// Blames the cycle's last line in the file, since that's the one that closes it.
+fn refuse_cycles(description: Description, links: [List<Link>]) {
+  subpanels = links.map(from_panel => from_panel.map(link => Int(link.subpanel)))
+  _ = graph.Graph.of_lists(subpanels).reverse_toposort() catch cycle {
+    ring = cycle.nodes.map(node => Int(node))
+    lines = List.filled_by(ring.size, at => line_of(links[ring[at]], ring[(at + 1) % ring.size]))
+    last = lines.find_max_by(line => line) else panic("a cycle has at least one panel")
+    names = (ring[last + 1..] + ring[..last + 1]).map(panel => description.panels[panel].name)
+    fail Mistake {
+      line: lines[last],
+      message: "panel '{names[0]}' contains itself: {names.join(" > ")} > {names[0]}",
+    }
+  }
+}
+
+fn line_of(links: [Link], subpanel: Int) -> Int {
+  links.first_where(link => link.subpanel == subpanel)?.line else panic("a cycle follows links")
+}
+
+// Returns the panels that no other feeds. A second feeder to a panel would count its loads twice.
 fn find_main_panels(description: Description, panels: Map<Text, Size>) -> List<Size> {
-  fed = Set.of(description.feeds.map(feed => feed.subpanel))
-  panels.filter_map((name, panel) => if fed.has(name) { none } else { panel })
+  var fed_on = Map<Text, Int>()
+  for feed in description.feeds {
+    if fed_on.get(feed.subpanel) is some(first) {
+      fail Mistake {
+        line: feed.line,
+        message: "panel '{feed.subpanel}' already has a feeder, on line {first}",
+      }
+    }
+
+    fed_on[feed.subpanel] = feed.line
+  }
+
+  panels.filter_map((name, panel) => if fed_on.has(name) { none } else { panel })
 }
 
 fn assemble(

@@ -60,3 +60,35 @@ test "panels can't be nested so deep that the stack would overflow" {
   expect problem_with([nested(1_000)]) == "none"
   expect problem_with([nested(1_001)]) == "1001: panels can't be nested more than 1,000 deep"
 }
+
+test "feeding a panel is the same as writing it in place, wherever it's defined" {
+  (main, sub) = (`panel Main { feed Sub }`, `panel Sub {}`)
+  expect building_of(each([main, sub], [sub, main])) == building_of([`panel Main { panel Sub {} }`])
+}
+
+test "an undefined panel can't be fed" {
+  expect problem_with([`panel Main {`, `feed Shed`, `}`]) == "2: panel 'Shed' isn't defined"
+}
+
+test "a panel has only one feeder" {
+  expect problem_with([`panel Main { panel Sub {}`, `feed Sub }`])
+    == "2: panel 'Sub' already has a feeder, on line 1"
+  expect problem_with([`panel X { feed Sub }`, `panel Y { feed Sub }`, `panel Sub {}`])
+    == "2: panel 'Sub' already has a feeder, on line 1"
+}
+
+test "a panel that contains itself is refused at the line that closes the cycle" {
+  expect problem_with([`panel X {`, `feed X`, `}`]) == "2: panel 'X' contains itself: X > X"
+  expect problem_with([`panel X {`, `panel Y {`, `feed X`, `}`, `}`])
+    == "3: panel 'X' contains itself: X > Y > X"
+  expect problem_with([`panel X { feed Z }`, `panel Y { feed X }`, `panel Z { feed Y }`])
+    == "3: panel 'Y' contains itself: Y > X > Z > Y"
+}
+
+test "a cycle is found whether or not a main panel leads to it" {
+  expect problem_with([
+    each(`panel Main {}`, `panel Main { feed X }`),
+    `panel X { feed Y }`,
+    `panel Y { feed X }`,
+  ]) == "3: panel 'X' contains itself: X > Y > X"
+}
