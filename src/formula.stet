@@ -9,13 +9,25 @@ table Unit | symbol: Str | volt_amperes: Int {
   mega     | "MVA"       | 1_000_000
 }
 
+// The values that `let` has named so far.
+pub type Constants = Map<Text, Amount>
+
+type Function = min | max
+
 const max_nesting = 100
 
 // The words that can come straight after a formula.
 const following_words: List<Text> = ["at", "on"]
 
-pub fn read_formula(edit reader: Reader) -> Amount {
-  read_sum(edit reader) catch e {
+// Whether a word means something in a formula, and so can't be a constant's name.
+pub fn is_reserved(word: Str) -> Bool {
+  following_words.has(word)
+    or Function.from_name(word) is not none
+    or Unit.all.any(unit => unit.symbol == word)
+}
+
+pub fn read_formula(edit reader: Reader, constants: Constants) -> Amount {
+  read_sum(edit reader, constants) catch e {
     fail match e {
       source.Mistake(mistake) => mistake
       Undefined(undefined) => reader.mistake(undefined.reason)
@@ -24,21 +36,21 @@ pub fn read_formula(edit reader: Reader) -> Amount {
   }
 }
 
-fn read_sum(edit reader: Reader) -> Amount {
+fn read_sum(edit reader: Reader, constants: Constants) -> Amount {
   max_depth max_nesting + 1
 
-  var sum = read_product(edit reader)
+  var sum = read_product(edit reader, constants)
   while eat_operator(edit reader, [:plus, :minus]) is some(operator) {
-    sum = sum.apply(operator, read_product(edit reader))
+    sum = sum.apply(operator, read_product(edit reader, constants))
   }
 
   sum
 }
 
-fn read_product(edit reader: Reader) -> Amount {
-  var product = read_operand(edit reader)
+fn read_product(edit reader: Reader, constants: Constants) -> Amount {
+  var product = read_operand(edit reader, constants)
   while eat_operator(edit reader, [:times, :divide]) is some(operator) {
-    product = product.apply(operator, read_operand(edit reader))
+    product = product.apply(operator, read_operand(edit reader, constants))
   }
 
   product
@@ -52,14 +64,40 @@ fn eat_operator(edit reader: Reader, operators: [Operator]) -> Operator? {
   none
 }
 
-fn read_operand(edit reader: Reader) -> Amount {
+fn read_operand(edit reader: Reader, constants: Constants) -> Amount {
   if reader.eat("(") {
-    inner = read_sum(edit reader)
+    inner = read_sum(edit reader, constants)
     reader.expect_symbol(")")
     return inner
   }
 
-  read_literal(edit reader)
+  if not reader.is_at_identifier() or following_words.has(reader.peek_word()) {
+    return read_literal(edit reader)
+  }
+
+  name = reader.word()
+  if Function.from_name(name) is some(function) {
+    return read_call(edit reader, function, constants)
+  }
+
+  constants.get(name) else fail reader.mistake("'{name}' isn't defined by a 'let' above this line")
+}
+
+fn read_call(edit reader: Reader, function: Function, constants: Constants) -> Amount {
+  reader.expect_symbol("(")
+  var best = read_sum(edit reader, constants)
+  while reader.eat(",") {
+    other = read_sum(edit reader, constants)
+    is_better = match function {
+      :min => other.is_less_than(best)
+      :max => best.is_less_than(other)
+    }
+
+    if is_better { best = other }
+  }
+
+  reader.expect_symbol(")")
+  best
 }
 
 // Reads a number, and its unit or percent sign if it has one.

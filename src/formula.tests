@@ -2,7 +2,7 @@ import ./amount { Kind }
 
 fn value_of(text: Str) -> Amount {
   var reader = Reader(text)
-  amount = read_formula(edit reader)
+  amount = read_formula(edit reader, Map.of_pairs([("area", exactly(:number, "85"))]))
   reader.end_statement()
   amount
 }
@@ -45,6 +45,20 @@ test "kinds that make no sense together are refused" {
   expect problem_with("1 kVA - 200") == "can't work out a power - a plain number"
   expect problem_with("2 VA * 2 VA") == "can't work out a power * a power"
   expect problem_with("1/2 kVA") == "can't work out a plain number / a power"
+}
+
+test "a constant stands for its value" {
+  expect value_of("area * 30 VA") == exactly(:power, "2550")
+  expect value_of("area-5") == exactly(:number, "80")
+  expect problem_with("areas") == "'areas' isn't defined by a 'let' above this line"
+  expect problem_with("on A") == "expected a number, but found 'on'"
+}
+
+test "min and max choose among values of one kind" {
+  expect value_of("max(5 kVA, 4500 VA, 0.0051 MVA)") == exactly(:power, "5100")
+  expect value_of("min(35%, 100% / 4, 50%)") == exactly(:percentage, "0.25")
+  expect problem_with("min(1,200 VA)") == "can't compare a power with a plain number"
+  expect problem_with("min(".repeat(101)) == "this formula is nested more than 100 deep"
 }
 
 test "a malformed formula is refused" {

@@ -13,7 +13,8 @@ test "any editor's line endings and byte-order mark are accepted" {
 
 test "lines are counted the same way, whatever ends them" {
   input = ["# one", "", "  three  ", ""].join(each("\n", "\r\n", "\r"))
-  expect outcome(input) == "f:3: expected 'category' or 'panel', but found 'three'\n  3 | three"
+  expect outcome(input)
+    == "f:3: expected 'let', 'category' or 'panel', but found 'three'\n  3 | three"
 }
 
 test "a line that isn't UTF-8 is a mistake" {

@@ -1,8 +1,9 @@
-// Reads the statements of a description. Names are looked up later, so they can come in any order.
+// Reads the statements of a description. Panels and categories are looked up later, so they can
+// come in any order.
 import ./amount { Kind }
 import ./building { Category, Connection }
 import ./demand { Factor, Power, Rate, Tier, full_rate, max_power, max_rate }
-import ./formula
+import ./formula { Constants }
 import ./fraction { Fraction }
 import ./phases { Phase }
 import ./source { Reader }
@@ -35,6 +36,7 @@ pub data Description {
 type Parser {
   reader: Reader,
   description: Description = Description {},
+  constants: Constants = Map(),
   open_panels: List<Size> = [],  // The innermost is last.
 }
 
@@ -53,8 +55,10 @@ fn Parser.read_top_statement(edit self) {
 
   if @reader.eat_keyword("category") {
     @read_category()
+  } else if @reader.eat_keyword("let") {
+    @read_constant()
   } else {
-    fail @reader.unexpected("'category' or 'panel'")
+    fail @reader.unexpected("'let', 'category' or 'panel'")
   }
 
   @reader.end_statement()
@@ -75,6 +79,21 @@ fn Parser.read_statement_in(edit self, panel: Size) {
   }
 
   @reader.end_statement()
+}
+
+// let NAME = FORMULA
+fn Parser.read_constant(edit self) {
+  if not @reader.is_at_identifier() { fail @reader.unexpected("the name of a constant") }
+  name = @reader.word()
+  if formula.is_reserved(name) {
+    fail @reader.mistake("'{name}' can't be the name of a constant")
+  }
+
+  if @constants.has(name) { fail @reader.mistake("'{name}' is already defined") }
+
+  @reader.expect_symbol("=")
+  value = formula.read_formula(edit @reader, @constants)
+  @constants[name] = value
 }
 
 // panel NAME {
@@ -202,7 +221,7 @@ fn Parser.read_rate(edit self) -> Rate {
 
 // Reads a formula whose result has to be of the given kind, and can't be negative.
 fn Parser.read_value(edit self, kind: Kind, expected: Str) -> Fraction {
-  result = formula.read_formula(edit @reader)
+  result = formula.read_formula(edit @reader, @constants)
   if result.kind != kind {
     fail @reader.mistake("expected {expected}, but found {result.kind.description}")
   }

@@ -116,9 +116,34 @@ test "a load needs a size and its phases" {
 }
 
 test "a statement that's out of place is refused" {
-  expect problem_with("load c 5 VA on A") == "1: expected 'category' or 'panel', but found 'load'"
-  expect problem_with("panel Main \{}\n}") == "2: expected 'category' or 'panel', but found '}'"
+  expect problem_with("load c 5 VA on A")
+    == "1: expected 'let', 'category' or 'panel', but found 'load'"
+  expect problem_with("panel Main \{}\n}")
+    == "2: expected 'let', 'category' or 'panel', but found '}'"
   expect problem_with(in_panel("category c at 5%"))
     == "2: expected 'load', 'feed', 'panel' or '}', but found 'category'"
   expect problem_with(in_panel("panel Sub \{")) == "1: this '\{' is never closed"
+}
+
+test "a constant can be used in sizes, percentages and later constants" {
+  description = parse("""
+    let area = 85
+    let general = area * 30 VA
+    let continuous = 125%
+    category c at continuous
+    panel Main \{ load c general on A }
+    """)
+  expect description.categories[0].category.factor.rest == 1_250_000
+  expect description.loads[0].power == 2_550
+}
+
+test "a constant has one definition, above its uses" {
+  expect problem_with("let x = 1\nlet x = 2") == "2: 'x' is already defined"
+  expect problem_with("let x = x") == "1: 'x' isn't defined by a 'let' above this line"
+}
+
+test "a constant's name can't be mistaken for anything else" {
+  name = each("on", "at", "min", "max", "VA", "kVA", "MVA")
+  expect problem_with("let {name} = 1") == "1: '{name}' can't be the name of a constant"
+  expect problem_with("let 2x = 1") == "1: expected the name of a constant, but found '2x'"
 }

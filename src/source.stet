@@ -51,6 +51,9 @@ pub fn Reader.expect_symbol(edit self, symbol: Str) {
 // Consumes the letters, digits and underscores that come next, if there are any.
 pub fn Reader.word(edit self) -> Text { @eat_while(is_word_char) }
 
+// Whether a word comes next that doesn't begin with a digit.
+pub fn Reader.is_at_identifier(edit self) -> Bool { @peek() is some(char) and is_word_start(char) }
+
 // Returns what `word` would, without consuming it.
 pub fn Reader.peek_word(self) -> Text {
   var ahead = copy self
@@ -106,7 +109,7 @@ fn Reader.eat_while(edit self, accepts: fn(Char) -> Bool) -> Text {
   @scanner.eat_chars_while(accepts)
 }
 
-pub fn is_word_start(char: Char) -> Bool { unicode.is_letter(char) or char == '_' }
+fn is_word_start(char: Char) -> Bool { unicode.is_letter(char) or char == '_' }
 
 fn is_word_char(char: Char) -> Bool { is_word_start(char) or char.is_digit() }
 
