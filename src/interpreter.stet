@@ -1,4 +1,5 @@
 // Turns the bytes of a description into its report, without using any port.
+import printf
 import ./feeders
 import ./parser
 import ./report
@@ -14,8 +15,9 @@ pub fn interpret(input: [u8]) -> Text {
 // Says where the mistake is, as compilers do, and then shows the offending line.
 pub fn describe(mistake: Mistake, file_name: Str, input: [u8]) -> Text {
   heading = "{file_name}:{mistake.line}: {mistake.message}"
-  offending = split_lines(input)[mistake.line - 1].utf8_lossy()
-  if offending.is_blank() { heading } else { "{heading}\n  {mistake.line} | {offending.trim()}" }
+  offending = split_lines(input)[mistake.line - 1].utf8_lossy().replace("\t", " ")
+  if offending.is_blank() { return heading }
+  "{heading}\n  {mistake.line} | {printf.replace_control_chars(offending.trim())}"
 }
 
 fn decode(input: [u8]) -> Text {

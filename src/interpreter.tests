@@ -22,6 +22,10 @@ test "a line that isn't UTF-8 is a mistake" {
     == "f:2: this line isn't UTF-8\n  2 | # K\u{fffd}che"
 }
 
+test "the offending line can't send codes to the terminal" {
+  expect outcome("panel\t\u{1b}[8mX").ends_with("\n  1 | panel \u{fffd}[8mX")
+}
+
 test "an empty file has no line to show" {
   expect outcome("") == "f:1: this file describes no panels"
 }
