@@ -12,6 +12,13 @@ const max_levels = 1_000
 data Link { line: Int, subpanel: Size }
 
 pub fn connect(description: Description) -> Building {
+  // A load whose category isn't defined always stops the run.
+  claim if succeeds {
+    every load in description.loads {
+      any statement in description.categories { statement.category.name == load.category }
+    }
+  }
+
   categories = index_names(
     "category",
     description.categories.map(statement => (statement.category.name[..], statement.line)),
@@ -34,6 +41,10 @@ pub fn connect(description: Description) -> Building {
 
 // Takes each definition's name and line, and returns the position of each name.
 fn index_names(what: Str, definitions: [(Str, Int)]) -> Map<Text, Size> {
+  claim if succeeds {
+    every name, at in result { at < definitions.size and definitions[at].0 == name }
+  }
+
   var positions = Map<Text, Size>()
   for at, (name, line) in definitions {
     if positions.get(name) is some(first) {
@@ -54,6 +65,10 @@ fn look_up(what: Str, name: Str, line: Int, positions: Map<Text, Size>) -> Size 
 }
 
 fn loads_by_panel(description: Description, categories: Map<Text, Size>) -> List<List<Load>> {
+  claim if succeeds {
+    every load in description.loads { categories.has(load.category) }
+  }
+
   var loads = List.filled(description.panels.size, List<Load>()), total = 0
   for load in description.loads {
     category = look_up("category", load.category, load.line, categories)
