@@ -84,6 +84,8 @@ pub proof fn a_feeder_covers_its_subfeeder(
 
   category = row.category
   prove raw_below(subpanel, category) <= raw_below(panel, category)
+
+  // Both wholes come from raw totals by the same factor, and the larger total counts no less.
   demand.more_load_never_counts_less(
     factor,
     raw_below(subpanel, category),
@@ -112,10 +114,6 @@ fn feed(panel: Panel, categories: [Category]) -> Fed {
   var sixths = add_up(panel.loads, categories.size), subfeeders = List<Feeder>()
   for at, subpanel in panel.subpanels {
     invariant sixths.size == categories.size and subfeeders.size == at
-    invariant every i in 0..at {
-      is_right_feeder(subfeeders[i], panel.subpanels[i], categories)
-    }
-
     invariant every category, sum in sixths {
       is_sum(sum, panel.loads, panel.subpanels[..at], category)
     }
@@ -136,7 +134,6 @@ fn add_up(loads: [Load], category_count: Size) -> List<PerPhase> {
 
   var sixths = List.filled(category_count, PerPhase {})
   for at, load in loads {
-    invariant sixths.size == category_count
     invariant every category, sum in sixths { is_sum(sum, loads[..at], [], category) }
 
     sixths[load.category] = sixths[load.category].plus(spread(load))
