@@ -1,12 +1,14 @@
 # Notes
 
 ## Open questions about the spec
-- **May a phase show less on a feeder than on one that it supplies?** Here it may. The phase figures
-  have to add up to the reduced whole, and a category's reduction is shared in proportion to its raw
-  load on each phase. So a large load on B, which takes the category into a lower tier, also lowers
-  the figure for A. The feeder's total never falls.
+- **May a phase show less on a feeder than on one that it supplies?** Here it may, and no way of
+  sharing could always avoid it. Say that the first 3 kVA count in full and the rest at 35%, and
+  three subpanels have 3 kVA each, on A, B and C. Each of their feeders shows 3,000 VA, but the
+  phases of the one above have to add up to 5,100 VA. A feeder's total is never the smaller.
 - **May a tier count more than 100%?** Here it may, since continuous loads are often counted at
   125%. The "reduced" figure is then above the raw one.
+- **May a building have several supplies?** Here it may, so a forgotten `feed` isn't a mistake. The
+  report shows that panel as fed "from the supply".
 
 ## Rules that must always hold
 1. A feeder's raw load is every load below it, each counted once, on the phases that it's wired to.
@@ -18,3 +20,19 @@
 5. No feeder's reduced total is less than that of a feeder that it supplies.
 6. An undefined category, a panel that contains itself, or any other mistake stops the run with the
    offending line, and no figures are printed.
+
+## Other rules
+- Main panels are reported in the order that they're defined, each followed by the panels below it
+  in the order that they're fed. Categories come in the order that they're defined.
+- Only one mistake is reported. A mistake within a statement is found before an undefined or
+  repeated name of a panel or a category, and that before a cycle or a second feeder.
+- For a panel that contains itself, the offending line is the cycle's last `feed` in the file.
+- A load may be 0 VA, and a percentage 0%. Neither may be negative, and a tier can't be empty.
+- A file with no panels is a mistake.
+- A constant's name has letters, digits and `_`, and doesn't begin with a digit. It can't be `at`,
+  `on`, `min`, `max` or a unit, and it's defined only once.
+- A quoted name can't be blank, or have a control character in it.
+- The input is UTF-8, and may begin with a byte-order mark. Lines end in LF, CR LF or CR.
+- These limits keep the arithmetic exact and the stack safe, and going past one is a mistake: all
+  loads together, and a tier's end, 1,000,000 MVA; a percentage, 10,000%; panels 1,000 deep;
+  parentheses 100 deep; and about 1,000 digits in any step of a formula.

@@ -22,6 +22,10 @@ examples=$(dirname "$0")/../examples
 expect_exit 0 "$PROGRAM" "$examples/flats.panels"
 diff "$examples/flats.report" out
 
+# The main feeder's outlets come to 31,680 VA, which counts as 10,000 + 21,680 / 2.
+expect_exit 0 "$PROGRAM" "$examples/office.panels"
+expect_text out 20,840
+
 printf 'panel Main {\n  load heat 1 kVA on A\n}\n' > undefined
 expect_exit 1 "$PROGRAM" undefined
 expect_text err "undefined:2: category 'heat' isn't defined"
