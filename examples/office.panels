@@ -13,6 +13,11 @@ category outlets {
   rest at 40%
 }
 
+category kitchen {
+  up to 0.005 MVA at 100%
+  rest at 2 / 3 * 100%
+}
+
 panel Main {
   feed LP-1
   feed LP-2
@@ -33,4 +38,5 @@ panel LP-2 {
   load lighting (floor_area - 60) * 9 VA on B
   load outlets 52 * outlet on A
   load outlets 36 * outlet on C
+  load kitchen min(4.8 kVA + 2 * 2.4 kVA, 8 kVA) on B C  # an oven and two hobs, behind a limiter
 }

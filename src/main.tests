@@ -3,6 +3,8 @@ import server/scenarios { CommandResult, run_command, start_command }
 
 const flats: Str = embed "../examples/flats.panels"
 const flats_report: Str = embed "../examples/flats.report"
+const office: Str = embed "../examples/office.panels"
+const office_report: Str = embed "../examples/office.report"
 
 const undefined_category = """
   category lighting at 100%
@@ -25,6 +27,14 @@ test "a description is read from a file or from standard input" with scenarios {
     expect run_command("flats") == CommandResult { stdout: flats_report }
     expect run_command("", input: flats) == CommandResult { stdout: flats_report }
     expect run_command("-", input: flats) == CommandResult { stdout: flats_report }
+  })
+}
+
+// The figures in office.report were checked by a separate calculation. If they have to change, work
+// them out again, and don't just save what the program prints.
+test "the example that uses the whole language has exactly its report" with scenarios {
+  with_tool(() => {
+    expect run_command("", input: office) == CommandResult { stdout: office_report }
   })
 }
 

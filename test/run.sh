@@ -19,12 +19,10 @@ expect_text() {
 }
 
 examples=$(dirname "$0")/../examples
-expect_exit 0 "$PROGRAM" "$examples/flats.panels"
-diff "$examples/flats.report" out
-
-# The main feeder's outlets come to 31,680 VA, which counts as 10,000 + 21,680 / 2.
-expect_exit 0 "$PROGRAM" "$examples/office.panels"
-expect_text out 20,840
+for example in flats office; do
+  expect_exit 0 "$PROGRAM" "$examples/$example.panels"
+  diff "$examples/$example.report" out
+done
 
 printf 'panel Main {\n  load heat 1 kVA on A\n}\n' > undefined
 expect_exit 1 "$PROGRAM" undefined
