@@ -28,6 +28,9 @@
   repeated name of a panel or a category, and that before a cycle or a second feeder.
 - For a panel that contains itself, the offending line is the cycle's last `feed` in the file.
 - A load may be 0 VA, and a percentage 0%. Neither may be negative, and a tier can't be empty.
+- A product is a power if one side is, or else a percentage if one side is. A quotient has the kind
+  of its left side, but a power divided by a power is a plain number. Two powers can't be
+  multiplied, and only a power can be divided by a power.
 - A file with no panels is a mistake.
 - A constant's name has letters, digits and `_`, and doesn't begin with a digit. It can't be `at`,
   `on`, `min`, `max` or a unit, and it's defined only once.
