@@ -1,5 +1,6 @@
 // Compares the printed report with a slow, plain model, on generated buildings. The model calls
 // nothing of the program's.
+import ./formula_model { Formula }
 import ./interpreter
 
 const panel_count = 6
@@ -20,12 +21,62 @@ table Wires | letters: Str {
   abc       | "A B C"
 }
 
-data PlanTier { width: Width, percent: Percent, is_written_by_end: Bool }
-data PlanFactor { tiers: List<PlanTier>, rest: Percent }
-data PlanLoad { panel: PanelNumber, category: CategoryNumber, size: VoltAmperes, wires: Wires }
+table Scale | unit: Str | volt_amperes: Int {
+  single    | "VA"      | 1
+  kilo      | "kVA"     | 1_000
+  mega      | "MVA"     | 1_000_000
+}
+
+// The formula is written in place of the plain number, if it has a value that's in range.
+data PlanSize { plain: VoltAmperes, formula: Formula? }
+data PlanRate { plain: Percent, formula: Formula? }
+
+data PlanTier { width: Width, scale: Scale, rate: PlanRate, is_written_by_end: Bool }
+data PlanFactor { tiers: List<PlanTier>, rest: PlanRate }
+data PlanLoad { panel: PanelNumber, category: CategoryNumber, size: PlanSize, wires: Wires }
 data PlanPanel { parent_choice: PanelNumber, is_written_in_place: Bool }
 
 data Plan { factors: [PlanFactor; 2], panels: [PlanPanel; panel_count], loads: List<PlanLoad> }
+
+// A size in VA or a rate in millionths, with its text and the lines that define its constants.
+data Quantity { lets: Text = "", text: Text, value: Int }
+
+// A thousand loads of this size stay within the limit on all loads together.
+const largest_size = 1_000_000_000
+
+fn PlanSize.quantity(self, name: Str = "k") -> Quantity {
+  if @formula?.write(:power, name) is some(written)
+      and written.value?.steps_up(1, largest_size) is some(value) {
+    return Quantity { lets: written.lets, text: written.text, value }
+  }
+
+  Quantity { text: "{@plain} VA", value: @plain }
+}
+
+fn PlanRate.quantity(self, name: Str = "k") -> Quantity {
+  if @formula?.write(:percentage, name) is some(written)
+      and written.value?.steps_up(1_000_000, 100_000_000) is some(value) {
+    return Quantity { lets: written.lets, text: written.text, value }
+  }
+
+  Quantity { text: "{@plain}%", value: @plain * 10_000 }
+}
+
+fn PlanTier.volt_amperes(self) -> Int { @width * @scale.volt_amperes }
+
+// The same building with only small, whole numbers, where ties and the ends of tiers are often met.
+fn Plan.simplified(take self) -> Plan {
+  for edit load in @loads { load.size.formula = none }
+  for edit factor in @factors {
+    factor.rest.formula = none
+    for edit tier in factor.tiers {
+      tier.scale = :single
+      tier.rate.formula = none
+    }
+  }
+
+  self
+}
 
 // A panel is fed by an earlier one, or by none.
 fn Plan.parent(self, panel: Int) -> Int? {
@@ -41,20 +92,30 @@ fn Plan.is_within(self, panel: Int, outer: Int) -> Bool {
   panel == outer or (@parent(panel) is some(parent) and @is_within(parent, outer))
 }
 
-fn Plan.source(self) -> Text {
-  var text = ""
-  for number, factor in @factors {
-    text.add("category c{number} \{\n")
-    for at, tier in factor.tiers {
-      end = factor.tiers[..at + 1].sum(earlier => earlier.width)
-      keyword = if at == 0 { "first" } else { "next" }
-      span = if tier.is_written_by_end { "up to {end}" } else { "{keyword} {tier.width}" }
-      text.add("{span} VA at {tier.percent}%\n")
+fn PlanFactor.source(self, name: Str) -> Text {
+  rest = @rest.quantity("{name}_rest")
+  var lets = rest.lets, tiers = ""
+  for at, tier in @tiers {
+    end = @tiers[..at + 1].sum(earlier => earlier.volt_amperes())
+    keyword = if at == 0 { "first" } else { "next" }
+    span = if tier.is_written_by_end {
+      "up to {end} VA"
+    } else {
+      "{keyword} {tier.width} {tier.scale.unit}"
     }
 
-    text.add("rest at {factor.rest}%\n}\n")
+    rate = tier.rate.quantity("{name}_tier{at}")
+    lets.add(rate.lets)
+    tiers.add("{span} at {rate.text}\n")
   }
 
+  "{lets}category {name} \{\n{tiers}rest at {rest.text}\n}\n"
+}
+
+fn Plan.source(self) -> Text {
+  var text = ""
+  for number, factor in @factors { text.add(factor.source("c{number}")) }
+  for at, load in @loads { text.add(load.size.quantity("load{at}").lets) }
   for number, panel in @panels {
     if @parent(number) is none or not panel.is_written_in_place { text.add(@panel_source(number)) }
   }
@@ -70,28 +131,35 @@ fn Plan.panel_source(self, panel: Int) -> Text {
     )
   }
 
-  for load in @loads {
+  for at, load in @loads {
     if load.panel == panel {
-      text.add("load c{load.category} {load.size} VA on {load.wires.letters}\n")
+      size = load.size.quantity("load{at}")
+      text.add("load c{load.category} {size.text} on {load.wires.letters}\n")
     }
   }
 
   text + "}\n"
 }
 
-// Counts one volt-ampere at a time.
+// Fills each tier in turn from what's left of the total.
 fn reduce(factor: PlanFactor, total: Int) -> Int {
-  percents = factor.tiers.flat_map(tier => List.filled(tier.width, Int(tier.percent)))
-  var hundredths = 0
-  for counted in 0..total { hundredths += (percents.get(counted) else factor.rest) }
-  hundredths.ceil_div(100)
+  var left = total, millionths: i128 = 0
+  for tier in factor.tiers {
+    counted = min(left, tier.volt_amperes())
+    millionths += i128(counted) * tier.rate.quantity().value
+    left -= counted
+  }
+
+  millionths += i128(left) * factor.rest.quantity().value
+  Int(millionths / 1_000_000) + Int(millionths % 1_000_000 > 0)
 }
 
 // Rounds each share down, and then tops up whichever is furthest short until they add up.
 fn split(whole: Int, weights: [Int]) -> List<Int> {
-  var shares = weights.map(weight => whole * weight / weights.sum())
+  var shares = weights.map(weight => Int(i128(whole) * weight / weights.sum()))
   while shares.sum() < whole {
-    shortfalls = List.filled_by(3, at => whole * weights[at] - shares[at] * weights.sum())
+    shortfalls =
+      List.filled_by(3, at => i128(whole) * weights[at] - i128(shares[at]) * weights.sum())
     shares[[0, 1, 2].filter(at => shortfalls.all(other => other <= shortfalls[at]))[0]] += 1
   }
 
@@ -106,12 +174,12 @@ fn Plan.expected_lines(self, panel: Int) -> List<Text> {
   var all_raw = [0; 3], all_reduced = [0; 3]
   for number, factor in @factors {
     below = @loads.filter(load => load.category == number and @is_within(load.panel, panel))
-    total = below.sum(load => load.size)
+    total = below.sum(load => load.size.quantity().value)
     if total == 0 { continue }
 
     sixths = ["A", "B", "C"].map(letter => {
       wired = below.filter(load => load.wires.letters.contains(letter))
-      wired.sum(load => 6 * load.size / load.wires.name.size)
+      wired.sum(load => 6 * load.size.quantity().value / load.wires.name.size)
     })
 
     raw = split(total, sixths)
@@ -133,9 +201,17 @@ fn plain_lines(report: Str) -> List<Text> {
   plain.lines().filter(line => not line.is_blank()).map(line => line.words().list().join(" "))
 }
 
-test "the report matches the model" (plan: Plan) {
-  expect plain_lines(interpreter.interpret(plan.source()))
-    == plan.children(none).flat_map(panel => plan.expected_lines(panel))
+fn Plan.expected_report(self) -> List<Text> {
+  @children(none).flat_map(panel => @expected_lines(panel))
+}
+
+test "the report matches the model, with small whole numbers" (generated: Plan) {
+  plan = generated.simplified()
+  expect plain_lines(interpreter.interpret(plan.source())) == plan.expected_report()
+}
+
+test "the report matches the model, with formulas and large sizes" (plan: Plan) {
+  expect plain_lines(interpreter.interpret(plan.source())) == plan.expected_report()
 }
 
 data PlanFeed { from: PanelNumber, to: PanelNumber }
