@@ -2,6 +2,7 @@
 // nothing of the program's.
 import ./formula_model { Formula }
 import ./interpreter
+import ./source
 
 const panel_count = 6
 
@@ -257,4 +258,45 @@ test "any feeds are accepted if they form trees, and otherwise a guilty line is 
 
   expect not has_cycle and Set.of(feeds.map(feed => feed.to)).size == feeds.size
   for panel in 0..panel_count { expect report.count("Feeder to P{panel},") == 1 }
+}
+
+table Filler | text: Str {
+  nothing    | ""
+  blank_line | "\n"
+  comment    | "  # load c0 5 VA on A }"
+  hidden     | "\n# panel Old \{\n\t"
+}
+
+table LineEnd | text: Str {
+  lf          | "\n"
+  cr_lf       | "\r\n"
+  cr          | "\r"
+}
+
+// The proofs take each statement's line on trust from the parser, so this checks it in the text.
+test "a misspelled category or feed is reported on the line where it's written" (
+  plan: Plan,
+  fillers: [Filler; 3],
+  line_end: LineEnd,
+  choice: u8,
+) {
+  written = plan.source().lines()
+  padded = List.filled_by(written.size, at => written[at] + fillers[at % 3].text).join("\n")
+  var lines = padded.lines().map(line => Text(line))
+  (keyword, what) = each(("load ", "category"), ("feed ", "panel"))
+  uses = List.filled_by(lines.size, at => Int(at)).filter(at => lines[at].starts_with(keyword))
+  if uses.is_empty() { return }
+
+  at = uses[Int(choice) % uses.size]
+  lines[at].insert(keyword.size, "x")
+  name = lines[at].words().get(1) else panic("a name follows the keyword")
+  expect interpreter.interpret(lines.join(line_end.text)) fails source.Mistake {
+    line: at + 1,
+    message: "{what} '{name}' isn't defined",
+  }
+}
+
+test "comments and blank lines change no figure" (plan: Plan, filler: Filler) {
+  padded = plan.source().replace("\n", "{filler.text}\n")
+  expect interpreter.interpret(padded) == interpreter.interpret(plan.source())
 }
