@@ -93,6 +93,18 @@ pub proof fn a_feeder_covers_its_subfeeder(
   )
 }
 
+// The figure in the Total column of a feeder's reduced ALL LOADS.
+pub spec fn reduced_total(feeder: Feeder) -> Int {
+  feeder.rows.sum(row => row.reduced.a + row.reduced.b + row.reduced.c)
+}
+
+// No feeder from this one down has a smaller reduced total than a feeder that it supplies.
+pub spec fn covers_all_below(feeder: Feeder) -> Bool {
+  every subfeeder in feeder.subfeeders {
+    reduced_total(feeder) >= reduced_total(subfeeder) and covers_all_below(subfeeder)
+  }
+}
+
 // Returns the feeder of each main panel.
 pub fn calculate(building: Building) -> List<Feeder> {
   claim result.size == building.main_panels.size
@@ -100,7 +112,14 @@ pub fn calculate(building: Building) -> List<Feeder> {
     is_right_feeder(result[at], panel, building.categories)
   }
 
-  building.main_panels.map(panel => feed(panel, building.categories).feeder)
+  claim every feeder in result { covers_all_below(feeder) }
+
+  feeders = building.main_panels.map(panel => feed(panel, building.categories).feeder)
+  prove every at, feeder in feeders { covers_all_below(feeder) } by {
+    right_feeders_cover(feeder, building.main_panels[at], building.categories)
+  }
+
+  feeders
 }
 
 // A feeder, and the raw load that it passes upward: sixths of a volt-ampere for each category.
@@ -191,6 +210,7 @@ pub fn Feeder.raw(self) -> PerPhase {
 // The reduced load of all categories together, which is what the cable has to carry.
 pub fn Feeder.reduced(self) -> PerPhase {
   claim every phase: Phase { result.on(phase) == @rows.sum(row => row.reduced.on(phase)) }
+  claim result.a + result.b + result.c == reduced_total(self)
 
   total_of(@rows.map(row => row.reduced))
 }

@@ -34,3 +34,9 @@ expect_text err 'no such file or folder'
 
 expect_exit 0 "$PROGRAM" --help
 expect_text out usage
+
+# A report that's cut short mustn't look like a finished one.
+if [ -w /dev/full ]; then
+  expect_exit 3 sh -c '"$0" "$1" > /dev/full' "$PROGRAM" "$examples/flats.panels"
+  expect_text err 'the report is incomplete'
+fi

@@ -82,3 +82,66 @@ proof fn rows_are_right(rows: [Row], sixths: [PerPhase], panel: Panel, categorie
     row_is_right(row, sixths[row.category], panel, categories[row.category].factor)
   }
 }
+
+// A category's reduced whole on a panel's feeder, whether or not it has a row there.
+spec fn whole_below(panel: Panel, categories: [Category], category: Int) -> Int {
+  if not (0 <= category < categories.size) { return 0 }
+  exact = demand.exact_demand(categories[category].factor, raw_below(panel, category))
+  (exact + demand.full_rate - 1) / demand.full_rate
+}
+
+// Summing over every category makes two feeders comparable, though they have different rows.
+proof fn total_is_over_all_categories(feeder: Feeder, panel: Panel, categories: [Category]) {
+  require are_right_rows(feeder.rows, panel, categories)
+  claim reduced_total(feeder)
+    == range_list(0, categories.size).sum(category => whole_below(panel, categories, category))
+
+  prove every row in feeder.rows {
+    row.reduced.a + row.reduced.b + row.reduced.c == whole_below(panel, categories, row.category)
+  }
+
+  prove reduced_total(feeder) == feeder.rows
+    .map(row => row.category)
+    .sum(category => whole_below(panel, categories, category))
+
+  filter_sum(
+    range_list(0, categories.size),
+    category => raw_below(panel, category) > 0,
+    category => whole_below(panel, categories, category),
+  )
+  prove every category in 0..categories.size {
+    raw_below(panel, category) > 0 or whole_below(panel, categories, category) == 0
+  }
+}
+
+proof fn wholes_grow_upward(panel: Panel, subpanel: Panel, categories: [Category], category: Int) {
+  require panel.subpanels.has(subpanel), 0 <= category < categories.size
+  claim whole_below(subpanel, categories, category) <= whole_below(panel, categories, category)
+
+  prove raw_below(subpanel, category) <= raw_below(panel, category)
+
+  demand.more_load_never_counts_less(
+    categories[category].factor,
+    raw_below(subpanel, category),
+    raw_below(panel, category),
+  )
+}
+
+proof fn right_feeders_cover(feeder: Feeder, panel: Panel, categories: [Category]) {
+  require is_right_feeder(feeder, panel, categories)
+  claim covers_all_below(feeder)
+
+  total_is_over_all_categories(feeder, panel, categories)
+  prove every at, subfeeder in feeder.subfeeders {
+    reduced_total(feeder) >= reduced_total(subfeeder) and covers_all_below(subfeeder)
+  } by {
+    subpanel = panel.subpanels[at]
+    right_feeders_cover(subfeeder, subpanel, categories)
+    total_is_over_all_categories(subfeeder, subpanel, categories)
+    prove every category in 0..categories.size {
+      whole_below(subpanel, categories, category) <= whole_below(panel, categories, category)
+    } by {
+      wholes_grow_upward(panel, subpanel, categories, category)
+    }
+  }
+}
