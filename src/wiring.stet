@@ -2,8 +2,13 @@
 import graph
 import ./building { Building, Load, Panel }
 import ./demand { max_power }
-import ./parser { Description }
+import ./meaning {
+  are_loads_of, category_named, feeds_in, is_as_written, is_fed, loads_in, panel_named,
+}
+import ./parser { Description, FeedStatement }
 import ./source { Mistake }
+
+part proofs/wiring
 
 // The calculation recurses once for each level, so this keeps it well inside the stack.
 const max_levels = 1_000
@@ -17,6 +22,14 @@ pub fn connect(description: Description) -> Building {
     every load in description.loads {
       any statement in description.categories { statement.category.name == load.category }
     }
+  }
+
+  // The building has the categories that were written, and a tree for each panel that isn't fed.
+  claim if succeeds {
+    result.categories == description.categories.map(statement => statement.category)
+      and result.main_panels.map(panel => panel.name)
+        == description.panels.map(panel => panel.name).filter(name => not is_fed(description, name))
+      and every panel in result.main_panels { is_as_written(panel, description) }
   }
 
   categories = index_names(
@@ -34,7 +47,7 @@ pub fn connect(description: Description) -> Building {
   refuse_cycles(description, links)
   Building {
     categories: description.categories.map(statement => statement.category),
-    main_panels: find_main_panels(description, panels)
+    main_panels: find_main_panels(description)
       .map(panel => { assemble(panel, description, loads, links, level: 1) }),
   }
 }
@@ -43,6 +56,10 @@ pub fn connect(description: Description) -> Building {
 fn index_names(what: Str, definitions: [(Str, Int)]) -> Map<Text, Size> {
   claim if succeeds {
     every name, at in result { at < definitions.size and definitions[at].0 == name }
+  }
+
+  claim if succeeds {
+    every at, definition in definitions { result.get(definition.0) == at }
   }
 
   var positions = Map<Text, Size>()
@@ -65,12 +82,24 @@ fn look_up(what: Str, name: Str, line: Int, positions: Map<Text, Size>) -> Size 
 }
 
 fn loads_by_panel(description: Description, categories: Map<Text, Size>) -> List<List<Load>> {
+  proved require indexes_categories(categories, description)
   claim if succeeds {
     every load in description.loads { categories.has(load.category) }
   }
 
+  claim if succeeds { are_loads_by_panel(result, description) }
+
   var loads = List.filled(description.panels.size, List<Load>()), total = 0
-  for load in description.loads {
+  for at, load in description.loads {
+    invariant loads.size == description.panels.size
+    invariant every panel, own in loads {
+      are_loads_of(
+        own,
+        description.loads[..at].filter(earlier => earlier.panel == panel),
+        description,
+      )
+    }
+
     category = look_up("category", load.category, load.line, categories)
     total += load.power
     if total > max_power {
@@ -87,8 +116,20 @@ fn loads_by_panel(description: Description, categories: Map<Text, Size>) -> List
 }
 
 fn links_by_panel(description: Description, panels: Map<Text, Size>) -> List<List<Link>> {
+  proved require indexes_panels(panels, description)
+  claim if succeeds { are_links_by_panel(result, description) }
+
   var links = List.filled(description.panels.size, List<Link>())
-  for feed in description.feeds {
+  for at, feed in description.feeds {
+    invariant links.size == description.panels.size
+    invariant every panel, own in links {
+      are_links_of(
+        own,
+        description.feeds[..at].filter(earlier => earlier.panel == panel),
+        description,
+      )
+    }
+
     subpanel = look_up("panel", feed.subpanel, feed.line, panels)
     links[feed.panel].push(Link { line: feed.line, subpanel })
   }
@@ -116,7 +157,13 @@ fn line_of(links: [Link], subpanel: Int) -> Int {
 }
 
 // Returns the panels that no other feeds. A second feeder to a panel would count its loads twice.
-fn find_main_panels(description: Description, panels: Map<Text, Size>) -> List<Size> {
+fn find_main_panels(description: Description) -> List<Size> {
+  claim if succeeds {
+    (every at in result { at < description.panels.size })
+      and result.map(at => description.panels[at].name)
+        == description.panels.map(panel => panel.name).filter(name => not is_fed(description, name))
+  }
+
   var fed_on = Map<Text, Int>()
   for feed in description.feeds {
     if fed_on.get(feed.subpanel) is some(first) {
@@ -129,7 +176,19 @@ fn find_main_panels(description: Description, panels: Map<Text, Size>) -> List<S
     fed_on[feed.subpanel] = feed.line
   }
 
-  panels.filter_map((name, panel) => if fed_on.has(name) { none } else { panel })
+  prove every name: Text { fed_on.has(name) == is_fed(description, name) }
+  var main_panels = List<Size>()
+  for at, panel in description.panels {
+    invariant every earlier in main_panels { earlier < at }
+    invariant main_panels.map(earlier => description.panels[earlier].name)
+      == description.panels[..at]
+        .map(earlier => earlier.name)
+        .filter(name => not is_fed(description, name))
+
+    if not fed_on.has(panel.name) { main_panels.push(at) }
+  }
+
+  main_panels
 }
 
 fn assemble(
@@ -139,6 +198,12 @@ fn assemble(
   links: [List<Link>],
   level: Int,
 ) -> Panel {
+  proved require panel < description.panels.size, are_panels_distinct(description)
+  proved require are_loads_by_panel(loads, description), are_links_by_panel(links, description)
+  claim if succeeds {
+    result.name == description.panels[panel].name and is_as_written(result, description)
+  }
+
   subpanels = links[panel].map(link => {
     if level == max_levels {
       fail Mistake {

@@ -1,0 +1,52 @@
+// What a description's statements mean, as terms for the claims in wiring.stet. Nothing here runs,
+// and nothing here calls the code that it judges.
+import ./building { Load, Panel }
+import ./parser { Description, FeedStatement, LoadStatement }
+
+// The position of the panel that has this name, or -1 if there's none.
+pub spec fn panel_named(description: Description, name: Str) -> Int {
+  description.panels.find_where(statement => statement.name == name) else -1
+}
+
+// The position of the category that has this name, or -1 if there's none.
+pub spec fn category_named(description: Description, name: Str) -> Int {
+  description.categories.find_where(statement => statement.category.name == name) else -1
+}
+
+pub spec fn loads_in(description: Description, panel: Int) -> [LoadStatement] {
+  description.loads.filter(load => load.panel == panel)
+}
+
+pub spec fn feeds_in(description: Description, panel: Int) -> [FeedStatement] {
+  description.feeds.filter(feed => feed.panel == panel)
+}
+
+pub spec fn is_fed(description: Description, name: Str) -> Bool {
+  any feed in description.feeds { feed.subpanel == name }
+}
+
+// There's one load for each statement, with that statement's category, size and phases.
+pub spec fn are_loads_of(
+  loads: [Load],
+  statements: [LoadStatement],
+  description: Description,
+) -> Bool {
+  loads.size == statements.size and every at, statement in statements {
+    loads[at].category == category_named(description, statement.category)
+      and loads[at].power == statement.power
+      and loads[at].connection == statement.connection
+  }
+}
+
+// The panel has just the loads and the subpanels that were written in it, in their order, and so
+// does every panel below it.
+pub spec fn is_as_written(panel: Panel, description: Description) -> Bool {
+  position = panel_named(description, panel.name)
+  feeds = feeds_in(description, position)
+  position >= 0
+    and are_loads_of(panel.loads, loads_in(description, position), description)
+    and panel.subpanels.size == feeds.size
+    and every at, subpanel in panel.subpanels {
+      subpanel.name == feeds[at].subpanel and is_as_written(subpanel, description)
+    }
+}
