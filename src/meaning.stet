@@ -50,3 +50,26 @@ pub spec fn is_as_written(panel: Panel, description: Description) -> Bool {
       subpanel.name == feeds[at].subpanel and is_as_written(subpanel, description)
     }
 }
+
+// Whether `levels` feeds, one after another, lead down from the panel `outer` to the panel `inner`.
+pub spec fn is_below(description: Description, inner: Int, outer: Int, levels: Int) -> Bool {
+  if levels <= 0 { return inner == outer }
+  any feed in description.feeds {
+    panel_named(description, feed.subpanel) == inner
+      and is_below(description, feed.panel, outer, levels - 1)
+  }
+}
+
+// Whether the feed is written in the panel that it names, or in a panel at any depth below that.
+pub spec fn is_in_cycle(description: Description, feed: FeedStatement) -> Bool {
+  any levels: Size {
+    is_below(description, feed.panel, panel_named(description, feed.subpanel), levels)
+  }
+}
+
+// Whether an earlier feed names the same panel as the one at this position.
+pub spec fn is_second_feeder(description: Description, at: Int) -> Bool {
+  0 <= at < description.feeds.size and any earlier in 0..at {
+    description.feeds[earlier].subpanel == description.feeds[at].subpanel
+  }
+}

@@ -3,7 +3,8 @@ import graph
 import ./building { Building, Load, Panel }
 import ./demand { max_power }
 import ./meaning {
-  are_loads_of, category_named, feeds_in, is_as_written, is_fed, loads_in, panel_named,
+  are_loads_of, category_named, feeds_in, is_as_written, is_fed, is_in_cycle, is_below,
+  is_second_feeder, loads_in, panel_named,
 }
 import ./parser { Description, FeedStatement }
 import ./source { Mistake }
@@ -21,6 +22,13 @@ pub fn connect(description: Description) -> Building {
   claim if succeeds {
     every load in description.loads {
       any statement in description.categories { statement.category.name == load.category }
+    }
+  }
+
+  // So does a panel that contains itself, and a second feeder to a panel.
+  claim if succeeds {
+    every at, feed in description.feeds {
+      not is_in_cycle(description, feed) and not is_second_feeder(description, at)
     }
   }
 
@@ -117,7 +125,9 @@ fn loads_by_panel(description: Description, categories: Map<Text, Size>) -> List
 
 fn links_by_panel(description: Description, panels: Map<Text, Size>) -> List<List<Link>> {
   proved require indexes_panels(panels, description)
-  claim if succeeds { are_links_by_panel(result, description) }
+  claim if succeeds {
+    are_links_by_panel(result, description) and are_feeds_known(description)
+  }
 
   var links = List.filled(description.panels.size, List<Link>())
   for at, feed in description.feeds {
@@ -130,6 +140,8 @@ fn links_by_panel(description: Description, panels: Map<Text, Size>) -> List<Lis
       )
     }
 
+    invariant every earlier in description.feeds[..at] { is_known_feed(description, earlier) }
+
     subpanel = look_up("panel", feed.subpanel, feed.line, panels)
     links[feed.panel].push(Link { line: feed.line, subpanel })
   }
@@ -139,8 +151,23 @@ fn links_by_panel(description: Description, panels: Map<Text, Size>) -> List<Lis
 
 // Blames the cycle's last line in the file, since that's the one that closes it.
 fn refuse_cycles(description: Description, links: [List<Link>]) {
-  subpanels = links.map(from_panel => from_panel.map(link => Int(link.subpanel)))
-  _ = graph.Graph.of_lists(subpanels).reverse_toposort() catch cycle {
+  proved require are_links_by_panel(links, description), are_feeds_known(description)
+  claim if succeeds {
+    every feed in description.feeds { not is_in_cycle(description, feed) }
+  }
+
+  var edges = List<(Int, Int)>()
+  for panel, own in links {
+    invariant every earlier in 0..panel {
+      every link in links[earlier] { edges.has((earlier, link.subpanel)) }
+    }
+
+    edges.append(own.map(link => (Int(panel), Int(link.subpanel))))
+  }
+
+  feeders =
+    graph.Graph.from_edges(links.size, edges) else panic("each link joins two of the panels")
+  order = feeders.reverse_toposort() catch cycle {
     ring = cycle.nodes.map(node => Int(node))
     lines = List.filled_by(ring.size, at => line_of(links[ring[at]], ring[(at + 1) % ring.size]))
     last = lines.find_max_by(line => line) else panic("a cycle has at least one panel")
@@ -150,6 +177,18 @@ fn refuse_cycles(description: Description, links: [List<Link>]) {
       message: "panel '{names[0]}' contains itself: {names.join(" > ")} > {names[0]}",
     }
   }
+
+  prove every feed in description.feeds {
+    rank(order, panel_named(description, feed.subpanel)) < rank(order, feed.panel)
+  } by {
+    link_of(feed, links, description)
+    prove edges.has((feed.panel, panel_named(description, feed.subpanel)))
+    prove feeders.has_edge(feed.panel, u32.wrap(panel_named(description, feed.subpanel)))
+    prove rank(order, feed.panel) < order.size
+    prove feeders.all_successors_in(feed.panel, order, rank(order, feed.panel))
+  }
+
+  proof ordered_feeds_have_no_cycle(description, order)
 }
 
 fn line_of(links: [Link], subpanel: Int) -> Int {
@@ -164,8 +203,14 @@ fn find_main_panels(description: Description) -> List<Size> {
         == description.panels.map(panel => panel.name).filter(name => not is_fed(description, name))
   }
 
+  claim if succeeds {
+    every at in 0..description.feeds.size { not is_second_feeder(description, at) }
+  }
+
   var fed_on = Map<Text, Int>()
-  for feed in description.feeds {
+  for at, feed in description.feeds {
+    invariant every earlier in 0..at { not is_second_feeder(description, earlier) }
+
     if fed_on.get(feed.subpanel) is some(first) {
       fail Mistake {
         line: feed.line,

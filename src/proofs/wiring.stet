@@ -30,3 +30,68 @@ spec fn are_links_by_panel(links: [List<Link>], description: Description) -> Boo
   links.size == description.panels.size
     and every panel, own in links { are_links_of(own, feeds_in(description, panel), description) }
 }
+
+spec fn is_known_feed(description: Description, feed: FeedStatement) -> Bool {
+  feed.panel < description.panels.size and panel_named(description, feed.subpanel) >= 0
+}
+
+spec fn are_feeds_known(description: Description) -> Bool {
+  every feed in description.feeds { is_known_feed(description, feed) }
+}
+
+proof fn link_of(feed: FeedStatement, links: [List<Link>], description: Description) {
+  require are_links_by_panel(links, description),
+    description.feeds.has(feed),
+    feed.panel < links.size
+  claim any link in links[feed.panel] { link.subpanel == panel_named(description, feed.subpanel) }
+
+  prove feeds_in(description, feed.panel).has(feed)
+}
+
+// Where a panel comes in an order that has each panel after those that it feeds.
+spec fn rank(order: [u32], panel: Int) -> Int {
+  order.find_where(node => node == panel) else order.size
+}
+
+spec fn is_feeding_order(order: [u32], description: Description) -> Bool {
+  every feed in description.feeds {
+    rank(order, panel_named(description, feed.subpanel)) < rank(order, feed.panel)
+  }
+}
+
+proof fn rank_falls_downward(
+  description: Description,
+  order: [u32],
+  inner: Int,
+  outer: Int,
+  levels: Int,
+) {
+  require is_feeding_order(order, description), levels >= 0
+  claim if is_below(description, inner, outer, levels) {
+    rank(order, inner) + levels <= rank(order, outer)
+  }
+
+  decreases levels
+
+  if levels > 0 {
+    prove every feed in description.feeds {
+      if is_below(description, feed.panel, outer, levels - 1) {
+        rank(order, feed.panel) + levels - 1 <= rank(order, outer)
+      }
+    } by {
+      rank_falls_downward(description, order, feed.panel, outer, levels - 1)
+    }
+  }
+}
+
+proof fn ordered_feeds_have_no_cycle(description: Description, order: [u32]) {
+  require is_feeding_order(order, description)
+  claim every feed in description.feeds { not is_in_cycle(description, feed) }
+
+  prove every feed in description.feeds { not is_in_cycle(description, feed) } by {
+    subpanel = panel_named(description, feed.subpanel)
+    prove every levels: Size { not is_below(description, feed.panel, subpanel, levels) } by {
+      rank_falls_downward(description, order, feed.panel, subpanel, levels)
+    }
+  }
+}
