@@ -73,3 +73,17 @@ pub spec fn is_second_feeder(description: Description, at: Int) -> Bool {
     description.feeds[earlier].subpanel == description.feeds[at].subpanel
   }
 }
+
+// How many panels have this name, in the tree from this panel down.
+pub spec fn times_in(panel: Panel, name: Str) -> Int {
+  Int(panel.name == name) + panel.subpanels.sum(subpanel => times_in(subpanel, name))
+}
+
+pub spec fn times_among(panels: [Panel], name: Str) -> Int {
+  panels.sum(panel => times_in(panel, name))
+}
+
+// A load's size if it's in the category, and otherwise 0.
+pub spec fn size_in(description: Description, load: LoadStatement, category: Int) -> Int {
+  if category_named(description, load.category) == category { load.power } else { 0 }
+}

@@ -2,14 +2,15 @@
 import graph
 import ./building { Building, Load, Panel }
 import ./demand { max_power }
+import ./feeders { raw_below }
 import ./meaning {
-  are_loads_of, category_named, feeds_in, is_as_written, is_fed, is_in_cycle, is_below,
-  is_second_feeder, loads_in, panel_named,
+  are_loads_of, category_named, feeds_in, is_as_written, is_fed, times_in, times_among, size_in,
+  is_in_cycle, is_below, is_second_feeder, loads_in, panel_named,
 }
-import ./parser { Description, FeedStatement }
+import ./parser { Description, FeedStatement, LoadStatement }
 import ./source { Mistake }
 
-part proofs/wiring
+part proofs/wiring, proofs/placing
 
 // The calculation recurses once for each level, so this keeps it well inside the stack.
 const max_levels = 1_000
@@ -40,6 +41,20 @@ pub fn connect(description: Description) -> Building {
       and every panel in result.main_panels { is_as_written(panel, description) }
   }
 
+  // Every panel is in those trees exactly once, and so each load is too.
+  claim if succeeds {
+    (every load in description.loads { load.panel < description.panels.size })
+      and every panel in description.panels { times_among(result.main_panels, panel.name) == 1 }
+  }
+
+  // No power is lost or counted twice: in each category, the main panels carry all that's written.
+  claim if succeeds {
+    every category in 0..result.categories.size {
+      result.main_panels.sum(panel => raw_below(panel, category))
+        == description.loads.sum(load => size_in(description, load, category))
+    }
+  }
+
   categories = index_names(
     "category",
     description.categories.map(statement => (statement.category.name[..], statement.line)),
@@ -53,11 +68,12 @@ pub fn connect(description: Description) -> Building {
   loads = loads_by_panel(description, categories)
   links = links_by_panel(description, panels)
   refuse_cycles(description, links)
-  Building {
-    categories: description.categories.map(statement => statement.category),
-    main_panels: find_main_panels(description)
-      .map(panel => { assemble(panel, description, loads, links, level: 1) }),
-  }
+  main_panels =
+    find_main_panels(description).map(panel => assemble(panel, description, loads, links, level: 1))
+
+  proof each_panel_is_placed_once(main_panels, description)
+  proof no_power_is_lost(main_panels, description)
+  Building { categories: description.categories.map(statement => statement.category), main_panels }
 }
 
 // Takes each definition's name and line, and returns the position of each name.
@@ -95,11 +111,14 @@ fn loads_by_panel(description: Description, categories: Map<Text, Size>) -> List
     every load in description.loads { categories.has(load.category) }
   }
 
-  claim if succeeds { are_loads_by_panel(result, description) }
+  claim if succeeds {
+    are_loads_by_panel(result, description) and are_loads_placed(description)
+  }
 
   var loads = List.filled(description.panels.size, List<Load>()), total = 0
   for at, load in description.loads {
     invariant loads.size == description.panels.size
+    invariant every earlier in description.loads[..at] { earlier.panel < loads.size }
     invariant every panel, own in loads {
       are_loads_of(
         own,
@@ -156,6 +175,10 @@ fn refuse_cycles(description: Description, links: [List<Link>]) {
     every feed in description.feeds { not is_in_cycle(description, feed) }
   }
 
+  claim if succeeds {
+    any order: List<u32> { is_feeding_order(order, description) }
+  }
+
   var edges = List<(Int, Int)>()
   for panel, own in links {
     invariant every earlier in 0..panel {
@@ -165,9 +188,9 @@ fn refuse_cycles(description: Description, links: [List<Link>]) {
     edges.append(own.map(link => (Int(panel), Int(link.subpanel))))
   }
 
-  feeders =
+  feeding =
     graph.Graph.from_edges(links.size, edges) else panic("each link joins two of the panels")
-  order = feeders.reverse_toposort() catch cycle {
+  order = feeding.reverse_toposort() catch cycle {
     ring = cycle.nodes.map(node => Int(node))
     lines = List.filled_by(ring.size, at => line_of(links[ring[at]], ring[(at + 1) % ring.size]))
     last = lines.find_max_by(line => line) else panic("a cycle has at least one panel")
@@ -183,9 +206,9 @@ fn refuse_cycles(description: Description, links: [List<Link>]) {
   } by {
     link_of(feed, links, description)
     prove edges.has((feed.panel, panel_named(description, feed.subpanel)))
-    prove feeders.has_edge(feed.panel, u32.wrap(panel_named(description, feed.subpanel)))
+    prove feeding.has_edge(feed.panel, u32.wrap(panel_named(description, feed.subpanel)))
     prove rank(order, feed.panel) < order.size
-    prove feeders.all_successors_in(feed.panel, order, rank(order, feed.panel))
+    prove feeding.all_successors_in(feed.panel, order, rank(order, feed.panel))
   }
 
   proof ordered_feeds_have_no_cycle(description, order)

@@ -95,3 +95,7 @@ proof fn ordered_feeds_have_no_cycle(description: Description, order: [u32]) {
     }
   }
 }
+
+spec fn are_loads_placed(description: Description) -> Bool {
+  every load in description.loads { load.panel < description.panels.size }
+}
