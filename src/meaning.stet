@@ -2,6 +2,7 @@
 // and nothing here calls the code that it judges.
 import ./building { Load, Panel }
 import ./parser { Description, FeedStatement, LoadStatement }
+import ./source { Mistake }
 
 // The position of the panel that has this name, or -1 if there's none.
 pub spec fn panel_named(description: Description, name: Str) -> Int {
@@ -86,4 +87,71 @@ pub spec fn times_among(panels: [Panel], name: Str) -> Int {
 // A load's size if it's in the category, and otherwise 0.
 pub spec fn size_in(description: Description, load: LoadStatement, category: Int) -> Int {
   if category_named(description, load.category) == category { load.power } else { 0 }
+}
+
+pub spec fn is_repeated_category(description: Description, at: Int) -> Bool {
+  0 <= at < description.categories.size
+    and category_named(description, description.categories[at].category.name) != at
+}
+
+pub spec fn is_repeated_panel(description: Description, at: Int) -> Bool {
+  0 <= at < description.panels.size and panel_named(description, description.panels[at].name) != at
+}
+
+// The limit is repeated from NOTES.md, so that a slip in the code's constant doesn't change it.
+pub spec fn are_too_large(loads: [LoadStatement]) -> Bool {
+  loads.sum(load => load.power) > 1_000_000_000_000
+}
+
+// Whether the feed would supply a panel that's 1,001 deep.
+pub spec fn is_too_deep(description: Description, feed: FeedStatement) -> Bool {
+  any top in 0..description.panels.size { is_below(description, feed.panel, top, 999) }
+}
+
+pub spec fn has_undefined_category(description: Description, load: LoadStatement) -> Bool {
+  category_named(description, load.category) < 0
+}
+
+// The load on the mistake's line uses the undefined category that the message names, or it takes
+// the total past the limit.
+pub spec fn blames_a_load(mistake: Mistake, description: Description) -> Bool {
+  any at, load in description.loads {
+    load.line == mistake.line
+      and if has_undefined_category(description, load) {
+        mistake.message == "category '{load.category}' isn't defined"
+      } else {
+        mistake.message.starts_with("the loads add up")
+          and are_too_large(description.loads[..at + 1])
+          and not are_too_large(description.loads[..at])
+      }
+  }
+}
+
+// The description really has a fault, and the mistake's line is that of a statement which has it.
+// The kinds of fault are in the order that they're reported.
+pub spec fn is_right_mistake(mistake: Mistake, description: Description) -> Bool {
+  Description { categories, panels, loads, feeds } = description
+  line = mistake.line
+  if any at in 0..categories.size { is_repeated_category(description, at) } {
+    any at, category in categories {
+      category.line == line and is_repeated_category(description, at)
+    }
+  } else if any at in 0..panels.size { is_repeated_panel(description, at) } {
+    any at, panel in panels { panel.line == line and is_repeated_panel(description, at) }
+  } else if panels.is_empty() {
+    line == 1
+  } else if are_too_large(loads)
+      or any load in loads { has_undefined_category(description, load) } {
+    blames_a_load(mistake, description)
+  } else if any feed in feeds { panel_named(description, feed.subpanel) < 0 } {
+    any feed in feeds {
+      feed.line == line and panel_named(description, feed.subpanel) < 0
+    }
+  } else if any feed in feeds { is_in_cycle(description, feed) } {
+    any feed in feeds { feed.line == line and is_in_cycle(description, feed) }
+  } else if any at in 0..feeds.size { is_second_feeder(description, at) } {
+    any at, feed in feeds { feed.line == line and is_second_feeder(description, at) }
+  } else {
+    any feed in feeds { feed.line == line and is_too_deep(description, feed) }
+  }
 }

@@ -4,8 +4,9 @@ import ./building { Building, Load, Panel }
 import ./demand { max_power }
 import ./feeders { raw_below }
 import ./meaning {
-  are_loads_of, category_named, feeds_in, is_as_written, is_fed, times_in, times_among, size_in,
-  is_in_cycle, is_below, is_second_feeder, loads_in, panel_named,
+  are_loads_of, are_too_large, blames_a_load, category_named, feeds_in, has_undefined_category,
+  is_as_written, is_below, is_fed, is_in_cycle, is_right_mistake, is_second_feeder, is_too_deep,
+  loads_in, panel_named, size_in, times_among, times_in,
 }
 import ./parser { Description, FeedStatement, LoadStatement }
 import ./source { Mistake }
@@ -55,6 +56,9 @@ pub fn connect(description: Description) -> Building {
     }
   }
 
+  // A sound description is never refused, and the line that's named has the fault.
+  claim if fails mistake { is_right_mistake(mistake, description) }
+
   categories = index_names(
     "category",
     description.categories.map(statement => (statement.category.name[..], statement.line)),
@@ -86,8 +90,18 @@ fn index_names(what: Str, definitions: [(Str, Int)]) -> Map<Text, Size> {
     every at, definition in definitions { result.get(definition.0) == at }
   }
 
+  claim if fails mistake {
+    any at, definition in definitions {
+      definition.1 == mistake.line and any first in 0..at { definitions[first].0 == definition.0 }
+    }
+  }
+
   var positions = Map<Text, Size>()
   for at, (name, line) in definitions {
+    invariant every earlier, position in positions {
+      position < at and definitions[position].0 == earlier
+    }
+
     if positions.get(name) is some(first) {
       fail Mistake {
         line,
@@ -112,12 +126,21 @@ fn loads_by_panel(description: Description, categories: Map<Text, Size>) -> List
   }
 
   claim if succeeds {
-    are_loads_by_panel(result, description) and are_loads_placed(description)
+    are_loads_by_panel(result, description)
+      and are_loads_placed(description)
+      and not are_too_large(description.loads)
+  }
+
+  claim if fails mistake { blames_a_load(mistake, description) }
+  claim if fails {
+    are_too_large(description.loads)
+      or any load in description.loads { has_undefined_category(description, load) }
   }
 
   var loads = List.filled(description.panels.size, List<Load>()), total = 0
   for at, load in description.loads {
     invariant loads.size == description.panels.size
+    invariant total == description.loads[..at].sum(earlier => earlier.power) and total <= max_power
     invariant every earlier in description.loads[..at] { earlier.panel < loads.size }
     invariant every panel, own in loads {
       are_loads_of(
@@ -146,6 +169,12 @@ fn links_by_panel(description: Description, panels: Map<Text, Size>) -> List<Lis
   proved require indexes_panels(panels, description)
   claim if succeeds {
     are_links_by_panel(result, description) and are_feeds_known(description)
+  }
+
+  claim if fails mistake {
+    any feed in description.feeds {
+      feed.line == mistake.line and panel_named(description, feed.subpanel) < 0
+    }
   }
 
   var links = List.filled(description.panels.size, List<Link>())
@@ -179,6 +208,10 @@ fn refuse_cycles(description: Description, links: [List<Link>]) {
     any order: List<u32> { is_feeding_order(order, description) }
   }
 
+  claim if fails mistake {
+    any feed in description.feeds { feed.line == mistake.line and is_in_cycle(description, feed) }
+  }
+
   var edges = List<(Int, Int)>()
   for panel, own in links {
     invariant every earlier in 0..panel {
@@ -194,6 +227,7 @@ fn refuse_cycles(description: Description, links: [List<Link>]) {
     ring = cycle.nodes.map(node => Int(node))
     lines = List.filled_by(ring.size, at => line_of(links[ring[at]], ring[(at + 1) % ring.size]))
     last = lines.find_max_by(line => line) else panic("a cycle has at least one panel")
+    proof a_ring_is_a_cycle(ring, lines, last, links, description)
     names = (ring[last + 1..] + ring[..last + 1]).map(panel => description.panels[panel].name)
     fail Mistake {
       line: lines[last],
@@ -230,9 +264,18 @@ fn find_main_panels(description: Description) -> List<Size> {
     every at in 0..description.feeds.size { not is_second_feeder(description, at) }
   }
 
+  claim if fails mistake {
+    any at, feed in description.feeds {
+      feed.line == mistake.line and is_second_feeder(description, at)
+    }
+  }
+
   var fed_on = Map<Text, Int>()
   for at, feed in description.feeds {
     invariant every earlier in 0..at { not is_second_feeder(description, earlier) }
+    invariant every name, _ in fed_on {
+      any earlier in 0..at { description.feeds[earlier].subpanel == name }
+    }
 
     if fed_on.get(feed.subpanel) is some(first) {
       fail Mistake {
@@ -268,8 +311,18 @@ fn assemble(
 ) -> Panel {
   proved require panel < description.panels.size, are_panels_distinct(description)
   proved require are_loads_by_panel(loads, description), are_links_by_panel(links, description)
+  proved require level >= 1,
+    any top in 0..description.panels.size { is_below(description, panel, top, level - 1) }
   claim if succeeds {
     result.name == description.panels[panel].name and is_as_written(result, description)
+  }
+
+  claim if fails mistake {
+    any feed in description.feeds { feed.line == mistake.line and is_too_deep(description, feed) }
+  }
+
+  prove every link in links[panel] { is_link_of(link, panel, description) } by {
+    feed_of(link, panel, links, description)
   }
 
   subpanels = links[panel].map(link => {

@@ -99,3 +99,77 @@ proof fn ordered_feeds_have_no_cycle(description: Description, order: [u32]) {
 spec fn are_loads_placed(description: Description) -> Bool {
   every load in description.loads { load.panel < description.panels.size }
 }
+
+spec fn is_link_of(link: Link, panel: Int, description: Description) -> Bool {
+  any feed in description.feeds {
+    feed.panel == panel
+      and feed.line == link.line
+      and panel_named(description, feed.subpanel) == link.subpanel
+  }
+}
+
+proof fn feed_of(link: Link, panel: Int, links: [List<Link>], description: Description) {
+  require are_links_by_panel(links, description), 0 <= panel < links.size, links[panel].has(link)
+  claim is_link_of(link, panel, description)
+
+  filter_is(description.feeds, feed => feed.panel == panel)
+}
+
+// The position that's `steps` after `start`, in a ring of `size`, for up to one whole turn.
+spec fn around(start: Int, steps: Int, size: Int) -> Int {
+  if start + steps < size { start + steps } else { start + steps - size }
+}
+
+// Each panel of the ring feeds the next, on the matching line.
+spec fn is_ring(ring: [Int], lines: [Int], links: [List<Link>]) -> Bool {
+  lines.size == ring.size and every at, panel in ring {
+    0 <= panel < links.size and any link in links[panel] {
+      link.line == lines[at] and link.subpanel == ring[around(at, 1, ring.size)]
+    }
+  }
+}
+
+proof fn a_ring_leads_down(
+  ring: [Int],
+  lines: [Int],
+  start: Int,
+  steps: Int,
+  links: [List<Link>],
+  description: Description,
+) {
+  require are_links_by_panel(links, description), is_ring(ring, lines, links)
+  require 0 <= start < ring.size, 0 <= steps < ring.size
+  claim is_below(description, ring[around(start, steps, ring.size)], ring[start], steps)
+  decreases steps
+
+  if steps > 0 {
+    a_ring_leads_down(ring, lines, start, steps - 1, links, description)
+    panel = ring[around(start, steps - 1, ring.size)]
+    prove around(around(start, steps - 1, ring.size), 1, ring.size)
+      == around(start, steps, ring.size)
+    prove every link in links[panel] { is_link_of(link, panel, description) } by {
+      feed_of(link, panel, links, description)
+    }
+  }
+}
+
+proof fn a_ring_is_a_cycle(
+  ring: [Int],
+  lines: [Int],
+  at: Int,
+  links: [List<Link>],
+  description: Description,
+) {
+  require are_links_by_panel(links, description),
+    is_ring(ring, lines, links),
+    0 <= at < ring.size,
+    ring.size <= 1 << 56
+  claim any feed in description.feeds { feed.line == lines[at] and is_in_cycle(description, feed) }
+
+  next = around(at, 1, ring.size)
+  a_ring_leads_down(ring, lines, next, ring.size - 1, links, description)
+  prove is_below(description, ring[at], ring[next], ring.size - 1)
+  prove every link in links[ring[at]] { is_link_of(link, ring[at], description) } by {
+    feed_of(link, ring[at], links, description)
+  }
+}
