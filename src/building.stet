@@ -15,7 +15,12 @@ pub fn Connection.has(self, phase: Phase) -> Bool {
   }
 }
 
-pub fn Connection.phase_count(self) -> Int { Int(@a) + Int(@b) + Int(@c) }
+pub fn Connection.phase_count(self) -> Int {
+  // The claims about raw loads call this too, so they wouldn't notice a slip in it.
+  claim result == [@a, @b, @c].count(is_wired => is_wired)
+
+  Int(@a) + Int(@b) + Int(@c)
+}
 
 // `category` is a position in the building's categories.
 pub data Load { category: Size, power: Power, connection: Connection }

@@ -17,6 +17,11 @@ const exit_unreadable: u8 = 2
 const exit_output_lost: u8 = 3
 
 fn main() -> u8 {
+  // After a mistake no report is printed, and the exit code says so.
+  claim if interpreter.interpret failed _ { result == 1 and io.with_stdout never called }
+  claim before io.with_stdout(_) { interpreter.interpret returned _ }
+  claim never uses Stdout except [io.with_stdout, cli.report, cli.read]
+
   options = cli.read<Options>("panelload") catch e { return cli.report(e) }
   file = options.file?.file()
   input = io.reader_or_stdin(file?.path()).read_all() catch e {
