@@ -83,7 +83,6 @@ pub proof fn a_feeder_covers_its_subfeeder(
   claim row.reduced.total() >= subrow.reduced.total()
 
   category = row.category
-  prove raw_below(subpanel, category) <= raw_below(panel, category)
 
   // Both wholes come from raw totals by the same factor, and the larger total counts no less.
   demand.more_load_never_counts_less(

@@ -139,9 +139,7 @@ fn loads_by_panel(description: Description, categories: Map<Text, Size>) -> List
 
   var loads = List.filled(description.panels.size, List<Load>()), total = 0
   for at, load in description.loads {
-    invariant loads.size == description.panels.size
     invariant total == description.loads[..at].sum(earlier => earlier.power) and total <= max_power
-    invariant every earlier in description.loads[..at] { earlier.panel < loads.size }
     invariant every panel, own in loads {
       are_loads_of(
         own,
@@ -179,7 +177,6 @@ fn links_by_panel(description: Description, panels: Map<Text, Size>) -> List<Lis
 
   var links = List.filled(description.panels.size, List<Link>())
   for at, feed in description.feeds {
-    invariant links.size == description.panels.size
     invariant every panel, own in links {
       are_links_of(
         own,
@@ -187,8 +184,6 @@ fn links_by_panel(description: Description, panels: Map<Text, Size>) -> List<Lis
         description,
       )
     }
-
-    invariant every earlier in description.feeds[..at] { is_known_feed(description, earlier) }
 
     subpanel = look_up("panel", feed.subpanel, feed.line, panels)
     links[feed.panel].push(Link { line: feed.line, subpanel })
@@ -272,7 +267,6 @@ fn find_main_panels(description: Description) -> List<Size> {
 
   var fed_on = Map<Text, Int>()
   for at, feed in description.feeds {
-    invariant every earlier in 0..at { not is_second_feeder(description, earlier) }
     invariant every name, _ in fed_on {
       any earlier in 0..at { description.feeds[earlier].subpanel == name }
     }
@@ -290,7 +284,6 @@ fn find_main_panels(description: Description) -> List<Size> {
   prove every name: Text { fed_on.has(name) == is_fed(description, name) }
   var main_panels = List<Size>()
   for at, panel in description.panels {
-    invariant every earlier in main_panels { earlier < at }
     invariant main_panels.map(earlier => description.panels[earlier].name)
       == description.panels[..at]
         .map(earlier => earlier.name)
@@ -321,9 +314,7 @@ fn assemble(
     any feed in description.feeds { feed.line == mistake.line and is_too_deep(description, feed) }
   }
 
-  prove every link in links[panel] { is_link_of(link, panel, description) } by {
-    feed_of(link, panel, links, description)
-  }
+  prove every link in links[panel] { is_link_of(link, panel, description) }
 
   subpanels = links[panel].map(link => {
     if level == max_levels {

@@ -100,10 +100,6 @@ proof fn total_is_over_all_categories(feeder: Feeder, panel: Panel, categories: 
     row.reduced.a + row.reduced.b + row.reduced.c == whole_below(panel, categories, row.category)
   }
 
-  prove reduced_total(feeder) == feeder.rows
-    .map(row => row.category)
-    .sum(category => whole_below(panel, categories, category))
-
   filter_sum(
     range_list(0, categories.size),
     category => raw_below(panel, category) > 0,
@@ -118,8 +114,7 @@ proof fn wholes_grow_upward(panel: Panel, subpanel: Panel, categories: [Category
   require panel.subpanels.has(subpanel), 0 <= category < categories.size
   claim whole_below(subpanel, categories, category) <= whole_below(panel, categories, category)
 
-  prove raw_below(subpanel, category) <= raw_below(panel, category)
-
+  // A panel's raw total includes its subpanel's, and the larger total counts no less.
   demand.more_load_never_counts_less(
     categories[category].factor,
     raw_below(subpanel, category),

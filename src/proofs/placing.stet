@@ -37,9 +37,7 @@ proof fn subpanels_are_the_feeds(panel: Panel, description: Description, name: S
 
   position = panel_named(description, panel.name)
   feeds = feeds_in(description, position)
-  prove panel.subpanels.map(subpanel => subpanel.name) == feeds.map(feed => feed.subpanel)
   prove count_named(panel.subpanels, name) == feeds.sum(feed => Int(feed.subpanel == name))
-  filter_sum(description.feeds, feed => feed.panel == position, feed => Int(feed.subpanel == name))
 }
 
 proof fn an_unfed_panel_is_only_a_root(panel: Panel, description: Description, name: Str) {
@@ -47,7 +45,6 @@ proof fn an_unfed_panel_is_only_a_root(panel: Panel, description: Description, n
   claim times_in(panel, name) == Int(panel.name == name)
 
   subpanels_are_the_feeds(panel, description, name)
-  prove count_named(panel.subpanels, name) == 0
   prove every subpanel in panel.subpanels {
     times_in(subpanel, name) == Int(subpanel.name == name)
   } by {
@@ -64,18 +61,9 @@ proof fn a_fed_panel_follows_its_feeder(panel: Panel, description: Description, 
   spec parent = name_at(description, description.feeds[at].panel)
   claim times_in(panel, name) == Int(panel.name == name) + times_in(panel, parent)
 
-  position = panel_named(description, panel.name)
   subpanels_are_the_feeds(panel, description, name)
-  prove every other, feed in description.feeds { other == at or feed.subpanel != name } by {
-    prove not is_second_feeder(description, at) and not is_second_feeder(description, other)
-  }
 
-  sum_differs_at(
-    description.feeds,
-    at,
-    feed => Int(feed.panel == position and feed.subpanel == name),
-    _ => 0,
-  )
+  // Only one feed has this name, so only the panel that it's written in has such a subpanel.
   prove count_named(panel.subpanels, name) == Int(panel.name == parent)
   prove every subpanel in panel.subpanels {
     times_in(subpanel, name) == Int(subpanel.name == name) + times_in(subpanel, parent)
@@ -93,10 +81,7 @@ proof fn main_panels_are_the_unfed(panels: [Panel], description: Description, at
   claim count_named(panels, name) == Int(not is_fed(description, name))
 
   names = description.panels.map(panel => panel.name)
-  prove count_named(panels, name)
-    == panels.map(panel => panel.name).sum(other => Int(other == name))
   filter_sum(names, other => not is_fed(description, other), other => Int(other == name))
-  prove every position, other in names { position == at or other != name }
   sum_differs_at(
     names,
     at,
@@ -257,8 +242,5 @@ proof fn no_power_is_lost(panels: [Panel], description: Description) {
     }
 
     parts_add_up(panels, description, category)
-    prove every load in description.loads {
-      part_among(panels, description, load, category) == size_in(description, load, category)
-    }
   }
 }

@@ -44,8 +44,6 @@ proof fn link_of(feed: FeedStatement, links: [List<Link>], description: Descript
     description.feeds.has(feed),
     feed.panel < links.size
   claim any link in links[feed.panel] { link.subpanel == panel_named(description, feed.subpanel) }
-
-  prove feeds_in(description, feed.panel).has(feed)
 }
 
 // Where a panel comes in an order that has each panel after those that it feeds.
@@ -108,13 +106,6 @@ spec fn is_link_of(link: Link, panel: Int, description: Description) -> Bool {
   }
 }
 
-proof fn feed_of(link: Link, panel: Int, links: [List<Link>], description: Description) {
-  require are_links_by_panel(links, description), 0 <= panel < links.size, links[panel].has(link)
-  claim is_link_of(link, panel, description)
-
-  filter_is(description.feeds, feed => feed.panel == panel)
-}
-
 // The position that's `steps` after `start`, in a ring of `size`, for up to one whole turn.
 spec fn around(start: Int, steps: Int, size: Int) -> Int {
   if start + steps < size { start + steps } else { start + steps - size }
@@ -144,12 +135,6 @@ proof fn a_ring_leads_down(
 
   if steps > 0 {
     a_ring_leads_down(ring, lines, start, steps - 1, links, description)
-    panel = ring[around(start, steps - 1, ring.size)]
-    prove around(around(start, steps - 1, ring.size), 1, ring.size)
-      == around(start, steps, ring.size)
-    prove every link in links[panel] { is_link_of(link, panel, description) } by {
-      feed_of(link, panel, links, description)
-    }
   }
 }
 
@@ -168,8 +153,5 @@ proof fn a_ring_is_a_cycle(
 
   next = around(at, 1, ring.size)
   a_ring_leads_down(ring, lines, next, ring.size - 1, links, description)
-  prove is_below(description, ring[at], ring[next], ring.size - 1)
-  prove every link in links[ring[at]] { is_link_of(link, ring[at], description) } by {
-    feed_of(link, ring[at], links, description)
-  }
+  prove every link in links[ring[at]] { is_link_of(link, ring[at], description) }
 }
