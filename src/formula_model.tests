@@ -218,6 +218,16 @@ test "a load's size is its formula's exact value, rounded up to a whole VA" (for
   }
 }
 
+// Generated formulas seldom compare two negative values and still end up as a valid size.
+test "min and max compare negative values too" (formula: Formula) {
+  zero = Written { text: "0 VA", value: ratio(0, 1) }
+  negated = join(zero, :minus, formula.write(:power, "k"))
+  other = join(zero, :minus, formula.first.write(:power))
+  size = join(zero, :minus, call(each("min", "max"), each([negated, other], [other, negated])))
+  power = size.value?.steps_up(1, largest_power) else return
+  expect parser.parse("{size.lets}panel P \{ load c {size.text} on A }").loads[0].power == power
+}
+
 test "a percentage is its formula's exact value, rounded up to 0.0001%" (formula: Formula) {
   percentage = formula.write(:percentage, "k")
   text = "{percentage.lets}category c at {percentage.text}"
