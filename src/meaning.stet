@@ -112,9 +112,39 @@ pub spec fn has_undefined_category(description: Description, load: LoadStatement
   category_named(description, load.category) < 0
 }
 
+pub spec fn has_repeated_category(description: Description) -> Bool {
+  opaque
+
+  any at in 0..description.categories.size { is_repeated_category(description, at) }
+}
+
+pub spec fn blames_a_repeated_category(mistake: Mistake, description: Description) -> Bool {
+  opaque
+
+  any at, category in description.categories {
+    category.line == mistake.line and is_repeated_category(description, at)
+  }
+}
+
+pub spec fn has_repeated_panel(description: Description) -> Bool {
+  opaque
+
+  any at in 0..description.panels.size { is_repeated_panel(description, at) }
+}
+
+pub spec fn blames_a_repeated_panel(mistake: Mistake, description: Description) -> Bool {
+  opaque
+
+  any at, panel in description.panels {
+    panel.line == mistake.line and is_repeated_panel(description, at)
+  }
+}
+
 // The load on the mistake's line uses the undefined category that the message names, or it takes
 // the total past the limit.
 pub spec fn blames_a_load(mistake: Mistake, description: Description) -> Bool {
+  opaque
+
   any at, load in description.loads {
     load.line == mistake.line
       and if has_undefined_category(description, load) {
@@ -127,31 +157,78 @@ pub spec fn blames_a_load(mistake: Mistake, description: Description) -> Bool {
   }
 }
 
+pub spec fn has_bad_load(description: Description) -> Bool {
+  opaque
+
+  are_too_large(description.loads)
+    or any load in description.loads { has_undefined_category(description, load) }
+}
+
+pub spec fn has_undefined_panel(description: Description) -> Bool {
+  opaque
+
+  any feed in description.feeds { panel_named(description, feed.subpanel) < 0 }
+}
+
+pub spec fn blames_an_undefined_panel(mistake: Mistake, description: Description) -> Bool {
+  opaque
+
+  any feed in description.feeds {
+    feed.line == mistake.line and panel_named(description, feed.subpanel) < 0
+  }
+}
+
+pub spec fn has_cycle(description: Description) -> Bool {
+  opaque
+
+  any feed in description.feeds { is_in_cycle(description, feed) }
+}
+
+pub spec fn blames_a_cycle(mistake: Mistake, description: Description) -> Bool {
+  opaque
+
+  any feed in description.feeds { feed.line == mistake.line and is_in_cycle(description, feed) }
+}
+
+pub spec fn has_second_feeder(description: Description) -> Bool {
+  opaque
+
+  any at in 0..description.feeds.size { is_second_feeder(description, at) }
+}
+
+pub spec fn blames_a_second_feeder(mistake: Mistake, description: Description) -> Bool {
+  opaque
+
+  any at, feed in description.feeds {
+    feed.line == mistake.line and is_second_feeder(description, at)
+  }
+}
+
+pub spec fn blames_the_depth(mistake: Mistake, description: Description) -> Bool {
+  opaque
+
+  any feed in description.feeds { feed.line == mistake.line and is_too_deep(description, feed) }
+}
+
 // The description really has a fault, and the mistake's line is that of a statement which has it.
-// The kinds of fault are in the order that they're reported.
+// The kinds of fault are in the order that they're reported. Their terms are opaque, since the
+// proof of `connect` is many times slower if it looks inside them.
 pub spec fn is_right_mistake(mistake: Mistake, description: Description) -> Bool {
-  Description { categories, panels, loads, feeds } = description
-  line = mistake.line
-  if any at in 0..categories.size { is_repeated_category(description, at) } {
-    any at, category in categories {
-      category.line == line and is_repeated_category(description, at)
-    }
-  } else if any at in 0..panels.size { is_repeated_panel(description, at) } {
-    any at, panel in panels { panel.line == line and is_repeated_panel(description, at) }
-  } else if panels.is_empty() {
-    line == 1
-  } else if are_too_large(loads)
-      or any load in loads { has_undefined_category(description, load) } {
+  if has_repeated_category(description) {
+    blames_a_repeated_category(mistake, description)
+  } else if has_repeated_panel(description) {
+    blames_a_repeated_panel(mistake, description)
+  } else if description.panels.is_empty() {
+    mistake.line == 1
+  } else if has_bad_load(description) {
     blames_a_load(mistake, description)
-  } else if any feed in feeds { panel_named(description, feed.subpanel) < 0 } {
-    any feed in feeds {
-      feed.line == line and panel_named(description, feed.subpanel) < 0
-    }
-  } else if any feed in feeds { is_in_cycle(description, feed) } {
-    any feed in feeds { feed.line == line and is_in_cycle(description, feed) }
-  } else if any at in 0..feeds.size { is_second_feeder(description, at) } {
-    any at, feed in feeds { feed.line == line and is_second_feeder(description, at) }
+  } else if has_undefined_panel(description) {
+    blames_an_undefined_panel(mistake, description)
+  } else if has_cycle(description) {
+    blames_a_cycle(mistake, description)
+  } else if has_second_feeder(description) {
+    blames_a_second_feeder(mistake, description)
   } else {
-    any feed in feeds { feed.line == line and is_too_deep(description, feed) }
+    blames_the_depth(mistake, description)
   }
 }

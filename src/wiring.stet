@@ -4,9 +4,8 @@ import ./building { Building, Load, Panel }
 import ./demand { max_power }
 import ./feeders { raw_below }
 import ./meaning {
-  are_loads_of, are_too_large, blames_a_load, category_named, feeds_in, has_undefined_category,
-  is_as_written, is_below, is_fed, is_in_cycle, is_right_mistake, is_second_feeder, is_too_deep,
-  loads_in, panel_named, size_in, times_among, times_in,
+  are_loads_of, category_named, feeds_in, is_as_written, is_below, is_fed, is_in_cycle,
+  is_right_mistake, is_second_feeder, loads_in, panel_named, size_in, times_among, times_in,
 }
 import ./parser { Description, FeedStatement, LoadStatement }
 import ./source { Mistake }
@@ -59,12 +58,8 @@ pub fn connect(description: Description) -> Building {
   // A sound description is never refused, and the line that's named has the fault.
   claim if fails mistake { is_right_mistake(mistake, description) }
 
-  categories = index_names(
-    "category",
-    description.categories.map(statement => (statement.category.name[..], statement.line)),
-  )
-  panels =
-    index_names("panel", description.panels.map(statement => (statement.name[..], statement.line)))
+  categories = index_categories(description)
+  panels = index_panels(description)
   if panels.is_empty() {
     fail Mistake { line: 1, message: "this file describes no panels" }
   }
@@ -72,12 +67,33 @@ pub fn connect(description: Description) -> Building {
   loads = loads_by_panel(description, categories)
   links = links_by_panel(description, panels)
   refuse_cycles(description, links)
-  main_panels =
-    find_main_panels(description).map(panel => assemble(panel, description, loads, links, level: 1))
+  main_panels = assemble_all(find_main_panels(description), description, loads, links)
 
   proof each_panel_is_placed_once(main_panels, description)
   proof no_power_is_lost(main_panels, description)
   Building { categories: description.categories.map(statement => statement.category), main_panels }
+}
+
+fn index_categories(description: Description) -> Map<Text, Size> {
+  claim if succeeds { indexes_categories(result, description) }
+  claim fails == meaning.has_repeated_category(description)
+  claim if fails mistake { meaning.blames_a_repeated_category(mistake, description) }
+
+  index_names(
+    "category",
+    description.categories.map(statement => (statement.category.name[..], statement.line)),
+  )
+}
+
+fn index_panels(description: Description) -> Map<Text, Size> {
+  claim if succeeds {
+    indexes_panels(result, description) and are_panels_distinct(description)
+  }
+
+  claim fails == meaning.has_repeated_panel(description)
+  claim if fails mistake { meaning.blames_a_repeated_panel(mistake, description) }
+
+  index_names("panel", description.panels.map(statement => (statement.name[..], statement.line)))
 }
 
 // Takes each definition's name and line, and returns the position of each name.
@@ -126,16 +142,11 @@ fn loads_by_panel(description: Description, categories: Map<Text, Size>) -> List
   }
 
   claim if succeeds {
-    are_loads_by_panel(result, description)
-      and are_loads_placed(description)
-      and not are_too_large(description.loads)
+    are_loads_by_panel(result, description) and are_loads_placed(description)
   }
 
-  claim if fails mistake { blames_a_load(mistake, description) }
-  claim if fails {
-    are_too_large(description.loads)
-      or any load in description.loads { has_undefined_category(description, load) }
-  }
+  claim if fails mistake { meaning.blames_a_load(mistake, description) }
+  claim fails == meaning.has_bad_load(description)
 
   var loads = List.filled(description.panels.size, List<Load>()), total = 0
   for at, load in description.loads {
@@ -169,11 +180,8 @@ fn links_by_panel(description: Description, panels: Map<Text, Size>) -> List<Lis
     are_links_by_panel(result, description) and are_feeds_known(description)
   }
 
-  claim if fails mistake {
-    any feed in description.feeds {
-      feed.line == mistake.line and panel_named(description, feed.subpanel) < 0
-    }
-  }
+  claim fails == meaning.has_undefined_panel(description)
+  claim if fails mistake { meaning.blames_an_undefined_panel(mistake, description) }
 
   var links = List.filled(description.panels.size, List<Link>())
   for at, feed in description.feeds {
@@ -203,9 +211,8 @@ fn refuse_cycles(description: Description, links: [List<Link>]) {
     any order: List<u32> { is_feeding_order(order, description) }
   }
 
-  claim if fails mistake {
-    any feed in description.feeds { feed.line == mistake.line and is_in_cycle(description, feed) }
-  }
+  claim fails == meaning.has_cycle(description)
+  claim if fails mistake { meaning.blames_a_cycle(mistake, description) }
 
   var edges = List<(Int, Int)>()
   for panel, own in links {
@@ -259,11 +266,8 @@ fn find_main_panels(description: Description) -> List<Size> {
     every at in 0..description.feeds.size { not is_second_feeder(description, at) }
   }
 
-  claim if fails mistake {
-    any at, feed in description.feeds {
-      feed.line == mistake.line and is_second_feeder(description, at)
-    }
-  }
+  claim fails == meaning.has_second_feeder(description)
+  claim if fails mistake { meaning.blames_a_second_feeder(mistake, description) }
 
   var fed_on = Map<Text, Int>()
   for at, feed in description.feeds {
@@ -295,6 +299,25 @@ fn find_main_panels(description: Description) -> List<Size> {
   main_panels
 }
 
+fn assemble_all(
+  main_panels: [Size],
+  description: Description,
+  loads: [List<Load>],
+  links: [List<Link>],
+) -> List<Panel> {
+  proved require are_panels_distinct(description),
+    every at in main_panels { at < description.panels.size }
+  proved require are_loads_by_panel(loads, description), are_links_by_panel(links, description)
+  claim if succeeds {
+    result.map(panel => panel.name) == main_panels.map(at => description.panels[at].name)
+      and every panel in result { is_as_written(panel, description) }
+  }
+
+  claim if fails mistake { meaning.blames_the_depth(mistake, description) }
+
+  main_panels.map(panel => assemble(panel, description, loads, links, level: 1))
+}
+
 fn assemble(
   panel: Size,
   description: Description,
@@ -310,9 +333,7 @@ fn assemble(
     result.name == description.panels[panel].name and is_as_written(result, description)
   }
 
-  claim if fails mistake {
-    any feed in description.feeds { feed.line == mistake.line and is_too_deep(description, feed) }
-  }
+  claim if fails mistake { meaning.blames_the_depth(mistake, description) }
 
   prove every link in links[panel] { is_link_of(link, panel, description) }
 
