@@ -128,18 +128,47 @@ read, and 3 if the report couldn't be written.
 
 ## What's proved, and what's tested
 
-Proved, for every tree of panels that the program works out:
+The proofs begin at the statements that the parser has read, with their lines, panels, sizes and
+percentages. They end at each feeder's figures, before those are laid out as text.
 
-- Every feeder has a row for each category with any load below it. The raw figures add up to those
-  loads, and each is less than 1 VA from its phase's exact load.
+Proved, from the statements to the tree of panels:
+
+- Every panel is in the tree exactly once. It has just the loads that were written in it, each with
+  its own category, size and phases, and just the subpanels that it feeds. The main panels are those
+  that nothing feeds, and each category keeps its own tiers.
+- In each category, the raw loads below the main panels add up to all the loads that were written.
+- An undefined category, a panel that contains itself, and a second feeder to a panel each stop the
+  run.
+- The statements are only refused if they have one of those faults, an undefined or repeated name or
+  no panels, or go past the limit on the total load or on depth. The line that's named is that of a
+  statement with the fault: for an undefined category, a load that uses it, and for a panel that
+  contains itself, a feed in the cycle.
+
+Proved, from the tree to the figures:
+
+- Every feeder has a row for each category with more than 0 VA below it. The raw figures add up to
+  those loads, and each is less than 1 VA from its phase's exact load.
 - The reduced figures add up to what the tiers make of that raw total, counted one VA at a time and
   rounded up. Each is less than 1 VA from its proportion of that whole.
 - `ALL LOADS` is the sum of the rows, on each phase.
-- In no category is a feeder's reduced whole less than that of a feeder that it supplies.
+- No feeder's reduced total is less than that of a feeder that it supplies, in `ALL LOADS` or in any
+  one category.
 - If a reduced whole is no more than the raw one, neither is its figure for any phase.
-- Once the statements are read, a load whose category isn't defined stops the run.
 
-Only tested: reading the text, working out formulas, putting loads and panels in the right places in
-the tree, finding a panel that contains itself or has two feeders, naming the offending line, and
-printing the figures. The tests compare the whole report with a separate, plain model on generated
-buildings. Overflow and indexes are checked at run time.
+It's also proved that after any mistake no report is printed, and the exit code is 1.
+
+Checked at run time: overflow and indexes, and that a cycle which the graph library reports really
+follows the feeds. The proofs cover the runs that pass those checks, and any other run stops with a
+panic. They also rely on the claims of Stet's own libraries.
+
+Only tested:
+
+- Reading the text into statements, which includes the panel and the line that each belongs to.
+- Working out formulas, and rounding a size or a percentage up.
+- Which phases get the VA that are left over in sharing.
+- Which of a cycle's feeds is named, and the wording of most messages.
+- That panels more than 1,000 deep are refused.
+- Passing the tree and its figures from one stage to the next, and printing them.
+
+The tests compare generated formulas, and the whole report on generated buildings, with separate,
+plain models. They also compare both examples' reports in full.
