@@ -142,7 +142,7 @@ Proved, from the statements to the tree of panels:
 - The statements are only refused if they have one of those faults, an undefined or repeated name or
   no panels, or go past the limit on the total load or on depth. The line that's named is that of a
   statement with the fault: for an undefined category, a load that uses it, and for a panel that
-  contains itself, a feed in the cycle.
+  contains itself, a feed in the cycle. With no panels, it's line 1.
 
 Proved, from the tree to the figures:
 

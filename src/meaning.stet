@@ -211,8 +211,8 @@ pub spec fn blames_the_depth(mistake: Mistake, description: Description) -> Bool
 }
 
 // The description really has a fault, and the mistake's line is that of a statement which has it.
-// The kinds of fault are in the order that they're reported. Their terms are opaque, since the
-// proof of `connect` is many times slower if it looks inside them.
+// The kinds of fault are in the order that they're reported. Their terms are opaque, so that the
+// proof of `connect` only has to put its steps' claims together.
 pub spec fn is_right_mistake(mistake: Mistake, description: Description) -> Bool {
   if has_repeated_category(description) {
     blames_a_repeated_category(mistake, description)
