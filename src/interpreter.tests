@@ -38,6 +38,14 @@ test "a panel with no loads is still reported" {
   ]
 }
 
+test "a comma in a number doesn't split it into two arguments" {
+  size = each("min(4200, 3,000) * 30 VA", "11 kVA / max(0.7, 0,8)")
+  expect interpret("category c at 100%\npanel Main \{\nload c {size} on A\n}") fails Mistake {
+    line: 3,
+    ..,
+  }
+}
+
 // Changes one byte of a valid input, or truncates the input there.
 test "damaged input neither hangs nor panics" (position: u16, new_byte: u8?) {
   var input = copy flats.bytes
