@@ -272,3 +272,29 @@ test "min and max refuse any two values of different kinds" {
   refusal = refusal_of("let k = {each("min", "max")}({sample(left)}, {sample(right)})")
   expect if left == right { refusal == "none" } else { refusal.starts_with("can't compare ") }
 }
+
+// Each way to write the text with one more separator between digits, or with one for a point.
+fn with_separator(text: Str, separator: Str) -> List<Text> {
+  var spellings = List<Text>()
+  for at in 1..text.size {
+    if not text[at - 1].is_digit() { continue }
+    if text[at].is_digit() { spellings.push("{text[..at]}{separator}{text[at..]}") }
+    if text[at] == '.' { spellings.push("{text[..at]}{separator}{text[at + 1..]}") }
+  }
+
+  spellings
+}
+
+// People group digits and mark decimals in many ways, and a number mustn't be taken for another.
+test "a number with a separator in it has the value that was meant, or is refused" (
+  formula: Formula,
+) {
+  (kind, to_power) = each((Kind.number, "1 MVA"), (Kind.percentage, "1 MVA"), (Kind.power, "1"))
+  written = formula.write(kind, "k")
+  text = "{written.lets}panel P \{ load c ({written.text}) * {to_power} on A }"
+  meant = parser.parse(text) catch _ { return }
+  for spelling in with_separator(text, each(",", " ", "'", "_", "\u{202f}")) {
+    understood = parser.parse(spelling) catch _ { continue }
+    expect understood == meant
+  }
+}
