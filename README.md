@@ -93,6 +93,9 @@ or a percentage is needed, a plain number is refused, and so is a sum of differe
 are worked out exactly. Then a load's size is rounded up to a whole VA, and a percentage up to the
 next 0.0001%. A tier's size has to be a whole number of VA.
 
+Write numbers as `3000` and `0.8`. A comma between two digits is refused, so `max(2, 3)` needs its
+space.
+
 ## How a feeder is worked out
 
 For each category:

@@ -57,8 +57,15 @@ test "a constant stands for its value" {
 test "min and max choose among values of one kind" {
   expect value_of("max(5 kVA, 4500 VA, 0.0051 MVA)") == exactly(:power, "5100")
   expect value_of("min(35%, 100% / 4, 50%)") == exactly(:percentage, "0.25")
-  expect problem_with("min(1,200 VA)") == "can't compare a power with a plain number"
+  expect problem_with("min(1, 200 VA)") == "can't compare a power with a plain number"
   expect problem_with("min(".repeat(101)) == "this formula is nested more than 100 deep"
+}
+
+test "a comma is only refused between two digits" {
+  expect problem_with(each("1,200 VA", "min(1,200 VA)", "max(2,3)"))
+    == "a number can't have a comma in it: write 3000 or 0.8, and max(2, 3) with a space"
+  expect value_of(each("max(2, 85)", "max(2,area)", "max(area,2)")) == exactly(:number, "85")
+  expect value_of("max(2 VA,3 VA)") == exactly(:power, "3")
 }
 
 test "a malformed formula is refused" {

@@ -294,7 +294,6 @@ test "a number with a separator in it has the value that was meant, or is refuse
   text = "{written.lets}panel P \{ load c ({written.text}) * {to_power} on A }"
   meant = parser.parse(text) catch _ { return }
   for spelling in with_separator(text, each(",", " ", "'", "_", "\u{202f}")) {
-    understood = parser.parse(spelling) catch _ { continue }
-    expect understood == meant
+    expect refusal_of(spelling) != "none" or parser.parse(spelling) == meant
   }
 }

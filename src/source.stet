@@ -70,7 +70,19 @@ pub fn Reader.expect_keyword(edit self, keyword: Str) {
 }
 
 // Consumes the digits and points that come next, if there are any.
-pub fn Reader.numeral(edit self) -> Text { @eat_while(char => char is '0'..='9' | '.') }
+pub fn Reader.numeral(edit self) -> Text {
+  numeral = @eat_while(char => char is '0'..='9' | '.')
+
+  // Otherwise `min(area, 3,000)` would be read as `min(area, 3, 0)`.
+  var ahead = copy @scanner
+  if not numeral.is_empty() and ahead.eat(",") and ahead.peek() is some('0'..='9') {
+    fail @mistake(
+      "a number can't have a comma in it: write 3000 or 0.8, and max(2, 3) with a space"
+    )
+  }
+
+  numeral
+}
 
 // Reads the name of a panel or a category, such as LP-2.1 or "Plant room".
 pub fn Reader.name(edit self, what: Str) -> Text {
