@@ -17,6 +17,11 @@ test "lines are counted the same way, whatever ends them" {
     == "f:3: expected 'let', 'category' or 'panel', but found 'three'\n  3 | three"
 }
 
+test "a comment can't hide a load behind a line separator" {
+  input = "category c at 100%\npanel Main \{\n# oven\u{2028}load c 9 kVA on A\n}"
+  expect interpret(input) fails Mistake { line: 3, .. }
+}
+
 test "a line that isn't UTF-8 is a mistake" {
   expect outcome(concat(["\n# K", [0xfc], "che"]))
     == "f:2: this line isn't UTF-8\n  2 | # K\u{fffd}che"
