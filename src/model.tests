@@ -1,5 +1,6 @@
 // Compares the printed report with a slow, plain model, on generated buildings. The model calls
 // nothing of the program's.
+import unicode
 import ./formula_model { Formula }
 import ./interpreter
 import ./source
@@ -299,4 +300,29 @@ test "a misspelled category or feed is reported on the line where it's written" 
 test "comments and blank lines change no figure" (plan: Plan, filler: Filler) {
   padded = plan.source().replace("\n", "{filler.text}\n")
   expect interpreter.interpret(padded) == interpreter.interpret(plan.source())
+}
+
+// All of Unicode's white space that doesn't just move along the line. It ends at U+3000.
+fn line_breaks() -> List<Char> {
+  chars = List.filled_by(0x3001, code => u32(code)).filter_map(code => Char.of(code))
+  chars.filter(char => {
+    char.is_space() and char != '\t' and unicode.category(char) != :space_separator
+  })
+}
+
+const all_line_breaks: List<Char> = line_breaks()
+
+// Returns none if the description is refused.
+fn report_of(text: Str) -> Text? {
+  interpreter.interpret(text) catch _ { none }
+}
+
+test "a statement that looks as if it's below a comment is never silently left out" (
+  plan: Plan,
+  choice: u8,
+) {
+  var lines = plan.source().lines().map(line => Text(line))
+  lines[Int(choice) % lines.size].insert(0, "# note{each(all_line_breaks)}")
+  report = report_of(lines.join("\n"))
+  expect report is none or report == interpreter.interpret(plan.source())
 }
