@@ -35,7 +35,8 @@
 - A constant's name has letters, digits and `_`, and doesn't begin with a digit. It can't be `at`,
   `on`, `min`, `max` or a unit, and it's defined only once.
 - A quoted name can't be blank, or have a control character in it.
-- The input is UTF-8, and may begin with a byte-order mark. Lines end in LF, CR LF or CR.
+- The input is UTF-8, and may begin with a byte-order mark. Lines end in LF, CR LF or CR. Any other
+  line break (a vertical tab, a form feed, U+0085, U+2028 or U+2029) is a mistake, even in a comment.
 - These limits keep the arithmetic exact and the stack safe, and going past one is a mistake: all
   loads together, and a tier's end, 1,000,000 MVA; a percentage, 10,000%; panels 1,000 deep;
   parentheses 100 deep; and about 1,000 digits in any step of a formula.
