@@ -22,6 +22,18 @@ test "a comment can't hide a load behind a line separator" {
   expect interpret(input) fails Mistake { line: 3, .. }
 }
 
+test "a name is the same whether its accent is part of the letter or follows it" {
+  (joined, apart) = ("K\u{fc}che", "Ku\u{308}che")
+  written = each("\"{apart}\"", apart)
+  expect interpret("panel {written} \{}\npanel {joined} \{}") fails Mistake {
+    line: 2,
+    message: "panel 'K\u{fc}che' is already defined, on line 1",
+  }
+
+  uses = "category {joined} at 50%\npanel Main \{ load {joined} 1 kVA on A }"
+  expect interpret(uses.replace("load {joined}", "load {written}")) == interpret(uses)
+}
+
 test "a line that isn't UTF-8 is a mistake" {
   expect outcome(concat(["\n# K", [0xfc], "che"]))
     == "f:2: this line isn't UTF-8\n  2 | # K\u{fffd}che"
