@@ -35,6 +35,8 @@
 - A constant's name has letters, digits and `_`, and doesn't begin with a digit. It can't be `at`,
   `on`, `min`, `max` or a unit, and it's defined only once.
 - A quoted name can't be blank, or have a control character in it.
+- An accented letter is the same whether it's typed as one character or two. Otherwise names have to
+  match exactly, including any spaces inside the quotes.
 - The input is UTF-8, and may begin with a byte-order mark. Lines end in LF, CR LF or CR. Any other
   line break (a vertical tab, a form feed, U+0085, U+2028 or U+2029) is a mistake, even in a comment.
 - These limits keep the arithmetic exact and the stack safe, and going past one is a mistake: all

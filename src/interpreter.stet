@@ -1,5 +1,6 @@
 // Turns the bytes of a description into its report, without using any port.
 import printf
+import unicode
 import ./feeders
 import ./parser
 import ./report
@@ -29,7 +30,7 @@ fn decode(input: [u8]) -> Text {
     }
 
     if at > 0 { text.push('\n') }
-    text.add(line)
+    text.add(unicode.nfc(line))  // An accented letter is the same, typed as one character or two.
   }
 
   text

@@ -34,6 +34,12 @@ test "a name is the same whether its accent is part of the letter or follows it"
   expect interpret(uses.replace("load {joined}", "load {written}")) == interpret(uses)
 }
 
+// U+0958 is one of the few letters whose normal form is two characters.
+test "a name needs no quotes for its accents or vowel signs" {
+  name = each("रसोई", "ครัว", "\u{958}")
+  expect interpret("panel {name} \{}") == interpret("panel \"{name}\" \{}")
+}
+
 test "a line that isn't UTF-8 is a mistake" {
   expect outcome(concat(["\n# K", [0xfc], "che"]))
     == "f:2: this line isn't UTF-8\n  2 | # K\u{fffd}che"

@@ -123,6 +123,9 @@ fn Reader.eat_while(edit self, accepts: fn(Char) -> Bool) -> Text {
 
 fn is_word_start(char: Char) -> Bool { unicode.is_letter(char) or char == '_' }
 
-fn is_word_char(char: Char) -> Bool { is_word_start(char) or char.is_digit() }
+fn is_word_char(char: Char) -> Bool { is_word_start(char) or char.is_digit() or is_mark(char) }
+
+// An accent or a vowel sign, which belongs to the letter before it.
+fn is_mark(char: Char) -> Bool { unicode.category(char) is :nonspacing_mark | :spacing_mark }
 
 fn is_name_char(char: Char) -> Bool { is_word_char(char) or char is '-' | '.' }
