@@ -61,8 +61,10 @@ flats' reduced figures.
 
 ## The language
 
-Write one statement on each line, though a `{` or a `}` may share a statement's line. `#` begins a
-comment, and case matters. [examples/office.panels](examples/office.panels) uses everything below.
+Write one statement on each line. A `{` goes on the line of its `panel` or `category`, and the first
+statement inside may follow it there. A `}` may end a statement's line, and only another `}` may
+follow it. `#` begins a comment, and case matters.
+[examples/office.panels](examples/office.panels) uses everything below.
 
 | At the top level | Meaning |
 |-|-|
@@ -111,7 +113,7 @@ For each category:
 Phase figures, raw or reduced, are whole VA that add up exactly to their total. Each is rounded
 down, and the one or two VA that are left go to the phases that lost the most, with ties going to A
 and then B. So 1,000 VA on three phases shows as 334, 333 and 333. That rounding isn't passed up to
-the next feeder.
+the next feeder, but it's done in each category, and so adds up in `ALL LOADS`.
 
 A reduction applies to all of a category's phases alike, so one phase can show less on a feeder than
 on a feeder below it, as lighting on A does in the example.
@@ -152,13 +154,16 @@ Proved, from the tree to the figures:
 - Every feeder has a row for each category with more than 0 VA below it. The raw figures add up to
   those loads, and each is less than 1 VA from its phase's exact load.
 - The reduced figures add up to what the tiers make of that raw total, counted one VA at a time and
-  rounded up. Each is less than 1 VA from its proportion of that whole.
+  rounded up. Each is less than 1 VA from its proportion of that whole, going by the raw figures
+  as they're printed.
 - `ALL LOADS` is the sum of the rows, on each phase.
 - No feeder's reduced total is less than that of a feeder that it supplies, in `ALL LOADS` or in any
   one category.
-- If a reduced whole is no more than the raw one, neither is its figure for any phase.
+- If a category's reduced whole is no more than its raw one, neither is its figure for any phase.
+  That isn't so of `ALL LOADS`, where a category that counts above 100% can raise one phase.
 
-It's also proved that after any mistake no report is printed, and the exit code is 1.
+It's also proved that once a mistake has been passed up to the command, no report is printed and the
+exit code is 1.
 
 Checked at run time: overflow and indexes, and that a cycle which the graph library reports really
 follows the feeds. The proofs cover the runs that pass those checks, and any other run stops with a
@@ -171,7 +176,7 @@ Only tested:
 - Which phases get the VA that are left over in sharing.
 - Which of a cycle's feeds is named, and the wording of most messages.
 - That panels more than 1,000 deep are refused.
-- Passing the tree and its figures from one stage to the next, and printing them.
+- Passing the tree, its figures or a mistake from one stage to the next, and printing them.
 
 The tests compare generated formulas, and the whole report on generated buildings, with separate,
 plain models. They also compare both examples' reports in full.
