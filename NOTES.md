@@ -5,10 +5,18 @@
   sharing could always avoid it. Say that the first 3 kVA count in full and the rest at 35%, and
   three subpanels have 3 kVA each, on A, B and C. Each of their feeders shows 3,000 VA, but the
   phases of the one above have to add up to 5,100 VA. A feeder's total is never the smaller.
+  It also happens where another way of sharing could avoid it: with those tiers, 3 kVA on A in a
+  subpanel, and 60 kVA on B and C in the main panel, the main feeder shows 1,143 VA on A. The
+  alternative is to keep each phase at its subfeeders' figure wherever the whole is large enough.
 - **May a tier count more than 100%?** Here it may, since continuous loads are often counted at
   125%. The "reduced" figure is then above the raw one.
 - **May a building have several supplies?** Here it may, so a forgotten `feed` isn't a mistake. The
-  report shows that panel as fed "from the supply".
+  report shows that panel as fed "from the supply", and its loads are missing from the feeders that
+  should be above it. The alternative is to have each supply declared, and refuse any other panel
+  that nothing feeds.
+- **May a name imitate the report's own words?** Here it may. A category called "ALL LOADS" gets a
+  row that looks like the feeder's sum, above the real one, and the subpanels of a panel called
+  "the supply" look like main panels. The figures are right. The alternative is to refuse both names.
 
 ## Rules that must always hold
 1. A feeder's raw load is every load below it, each counted once, on the phases that it's wired to.
@@ -41,4 +49,5 @@
   line break (a vertical tab, a form feed, U+0085, U+2028 or U+2029) is a mistake, even in a comment.
 - These limits keep the arithmetic exact and the stack safe, and going past one is a mistake: all
   loads together, and a tier's end, 1,000,000 MVA; a percentage, 10,000%; panels 1,000 deep;
-  parentheses 100 deep; and about 1,000 digits in any step of a formula.
+  parentheses 100 deep; and about 1,000 digits in the result of any operation. A number that's
+  written out may be longer, up to a few thousand digits.
