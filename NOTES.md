@@ -16,7 +16,8 @@
   that nothing feeds.
 - **May a name imitate the report's own words?** Here it may. A category called "ALL LOADS" gets a
   row that looks like the feeder's sum, above the real one, and the subpanels of a panel called
-  "the supply" look like main panels. The figures are right. The alternative is to refuse both names.
+  "the supply" look like main panels. The figures are right. The alternative is to refuse both
+  names.
 
 ## Rules that must always hold
 1. A feeder's raw load is every load below it, each counted once, on the phases that it's wired to.
@@ -46,7 +47,8 @@
 - An accented letter is the same whether it's typed as one character or two. Otherwise names have to
   match exactly, including any spaces inside the quotes.
 - The input is UTF-8, and may begin with a byte-order mark. Lines end in LF, CR LF or CR. Any other
-  line break (a vertical tab, a form feed, U+0085, U+2028 or U+2029) is a mistake, even in a comment.
+  line break (a vertical tab, a form feed, U+0085, U+2028 or U+2029) is a mistake, even in a
+  comment.
 - These limits keep the arithmetic exact and the stack safe, and going past one is a mistake: all
   loads together, and a tier's end, 1,000,000 MVA; a percentage, 10,000%; panels 1,000 deep;
   parentheses 100 deep; and about 1,000 digits in the result of any operation. A number that's
