@@ -2,6 +2,11 @@
 import ./demand { Factor, Power }
 import ./phases { Phase }
 
+pub const max_volts_or_amperes = 100_000
+
+// The size of a breaker, or the rating of a feeder.
+pub type Amperes = Int where 1 <= it <= max_volts_or_amperes
+
 pub data Category { name: Text, factor: Factor }
 
 // The phases that a load is wired to.
@@ -25,7 +30,17 @@ pub fn Connection.phase_count(self) -> Int {
 // `category` is a position in the building's categories.
 pub data Load { category: Size, power: Power, connection: Connection }
 
-pub data Panel { name: Text, loads: List<Load> = [], subpanels: List<Panel> = [] }
+// `rating` is that of the panel's own feeder, if the designer has fixed it.
+pub data Panel {
+  name: Text,
+  rating: Amperes? = none,
+  loads: List<Load> = [],
+  subpanels: List<Panel> = [],
+}
 
-// `main_panels` are those that no other panel feeds.
-pub data Building { categories: List<Category>, main_panels: List<Panel> }
+// `main_panels` are those that no other panel feeds. `breakers` are in no particular order.
+pub data Building {
+  categories: List<Category>,
+  main_panels: List<Panel>,
+  breakers: List<Amperes> = [],
+}

@@ -14,7 +14,7 @@ test "any editor's line endings and byte-order mark are accepted" {
 test "lines are counted the same way, whatever ends them" {
   input = ["# one", "", "  three  ", ""].join(each("\n", "\r\n", "\r"))
   expect outcome(input)
-    == "f:3: expected 'let', 'category' or 'panel', but found 'three'\n  3 | three"
+    == "f:3: expected 'let', 'category', 'panel' or 'breakers', but found 'three'\n  3 | three"
 }
 
 test "a comment can't hide a load behind a line separator" {

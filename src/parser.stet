@@ -1,7 +1,7 @@
 // Reads the statements of a description. Panels and categories are looked up later, so they can
 // come in any order.
 import ./amount { Kind }
-import ./building { Category, Connection }
+import ./building { Amperes, Category, Connection, max_volts_or_amperes }
 import ./demand { Factor, Power, Rate, Tier, full_rate, max_power, max_rate }
 import ./formula { Constants }
 import ./fraction { Fraction }
@@ -10,7 +10,11 @@ import ./source { Reader }
 
 pub data CategoryStatement { line: Int, category: Category }
 
-pub data PanelStatement { line: Int, name: Text }
+pub data PanelStatement { line: Int, name: Text, rating: RatingStatement? = none }
+
+pub data RatingStatement { line: Int, amperes: Amperes }
+
+pub data BreakersStatement { line: Int, sizes: List<Amperes> }
 
 // `panel` is the position of the panel that the statement is in.
 pub data LoadStatement {
@@ -31,6 +35,7 @@ pub data Description {
   panels: List<PanelStatement> = [],
   loads: List<LoadStatement> = [],
   feeds: List<FeedStatement> = [],
+  breakers: BreakersStatement? = none,
 }
 
 type Parser {
@@ -57,8 +62,10 @@ fn Parser.read_top_statement(edit self) {
     @read_category()
   } else if @reader.eat_keyword("let") {
     @read_constant()
+  } else if @reader.eat_keyword("breakers") {
+    @read_breakers()
   } else {
-    fail @reader.unexpected("'let', 'category' or 'panel'")
+    fail @reader.unexpected("'let', 'category', 'panel' or 'breakers'")
   }
 
   @reader.end_statement()
@@ -72,10 +79,12 @@ fn Parser.read_statement_in(edit self, panel: Size) {
     @read_load(panel)
   } else if @reader.eat_keyword("feed") {
     @add_feed(panel, subpanel: @reader.name("panel"))
+  } else if @reader.eat_keyword("rating") {
+    @read_rating(panel)
   } else if @reader.eat("}") {
     _ = @open_panels.pop()
   } else {
-    fail @reader.unexpected("'load', 'feed', 'panel' or '}'")
+    fail @reader.unexpected("'load', 'feed', 'panel', 'rating' or '}'")
   }
 
   @reader.end_statement()
@@ -137,6 +146,39 @@ fn Parser.read_phase(edit self) -> Phase {
   }
 
   fail @reader.unexpected("phases with spaces between them, as in 'on A B C'")
+}
+
+// rating AMPERES A
+fn Parser.read_rating(edit self, panel: Size) {
+  if @description.panels[panel].rating is some(first) {
+    fail @reader.mistake("this panel already has a rating, on line {first.line}")
+  }
+
+  amperes = @read_whole_number("amperes")
+  @reader.expect_keyword("A")
+  @description.panels[panel].rating = RatingStatement { line: @reader.line, amperes }
+}
+
+// breakers AMPERES AMPERES … A
+fn Parser.read_breakers(edit self) {
+  if @description.breakers is some(first) {
+    fail @reader.mistake("the breakers are already listed, on line {first.line}")
+  }
+
+  var sizes: List<Amperes> = [@read_whole_number("amperes")]
+  while @reader.peek() is some('0'..='9') { sizes.push(@read_whole_number("amperes")) }
+  @reader.expect_keyword("A")
+  @description.breakers = BreakersStatement { line: @reader.line, sizes }
+}
+
+// Reads volts or amperes. They're never formulas, since 208/120 isn't a division.
+fn Parser.read_whole_number(edit self, unit: Str) -> Int {
+  numeral = @reader.numeral()
+  if numeral.is_empty() { fail @reader.unexpected("a whole number of {unit}") }
+  if numeral.to_int() is some(number) and 1 <= number <= max_volts_or_amperes { return number }
+  fail @reader.mistake(
+    "{unit} have to be a whole number from 1 to {max_volts_or_amperes.with_commas()}"
+  )
 }
 
 // category NAME at RATE, or category NAME { TIERS }

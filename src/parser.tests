@@ -117,11 +117,11 @@ test "a load needs a size and its phases" {
 
 test "a statement that's out of place is refused" {
   expect problem_with("load c 5 VA on A")
-    == "1: expected 'let', 'category' or 'panel', but found 'load'"
+    == "1: expected 'let', 'category', 'panel' or 'breakers', but found 'load'"
   expect problem_with("panel Main \{}\n}")
-    == "2: expected 'let', 'category' or 'panel', but found '}'"
+    == "2: expected 'let', 'category', 'panel' or 'breakers', but found '}'"
   expect problem_with(in_panel("category c at 5%"))
-    == "2: expected 'load', 'feed', 'panel' or '}', but found 'category'"
+    == "2: expected 'load', 'feed', 'panel', 'rating' or '}', but found 'category'"
   expect problem_with(in_panel("panel Sub \{")) == "1: this '\{' is never closed"
 }
 
@@ -146,4 +146,39 @@ test "a constant's name can't be mistaken for anything else" {
   name = each("on", "at", "min", "max", "VA", "kVA", "MVA")
   expect problem_with("let {name} = 1") == "1: '{name}' can't be the name of a constant"
   expect problem_with("let 2x = 1") == "1: expected the name of a constant, but found '2x'"
+}
+
+test "breakers are listed once, in any order" {
+  expect parse(each("breakers 30 1 100000 30 A", "breakers 30 1 100000 30A")).breakers
+    == BreakersStatement { line: 1, sizes: [30, 1, 100_000, 30] }
+  expect problem_with("breakers A") == "1: expected a whole number of amperes, but found 'A'"
+  expect problem_with("breakers 15\n20 A") == "1: expected 'A', but found the end of the line"
+  expect problem_with("breakers 15 A 20 A") == "1: expected the end of the line, but found '20'"
+  expect problem_with("breakers 15 A\n\nbreakers 15 A")
+    == "3: the breakers are already listed, on line 1"
+}
+
+test "a panel has one rating, which may come after its subpanels" {
+  text = "panel Main \{\npanel Sub \{ rating 20 A }\npanel Spare \{}\nrating 100 A\n"
+  expect parse(text + "}").panels.map(panel => panel.rating?.amperes else 0) == [100, 20, 0]
+  expect problem_with(text + "rating 100 A }") == "5: this panel already has a rating, on line 4"
+}
+
+test "amperes are whole numbers from 1 to 100,000" {
+  number = each("0", "100001", "15.5", "20.0", "1.000", "99999999999999999999")
+  expect problem_with(each(in_panel("rating {number} A"), "\nbreakers 15 {number} A"))
+    == "2: amperes have to be a whole number from 1 to 100,000"
+}
+
+test "amperes are one number and its unit, and never a formula" {
+  amperes = each("-20 A", "size A", "(20) A", "2 * 10 A", "1,000 A", "20 30 A", "20", "20 VA")
+  expect parse("let size = 20\n" + in_panel("rating {amperes}")) fails source.Mistake {
+    line: 3,
+    ..,
+  }
+}
+
+test "a rating belongs in a panel, and the breakers at the top level" {
+  expect problem_with("rating 20 A").ends_with("but found 'rating'")
+  expect problem_with(in_panel("breakers 20 A")).ends_with("but found 'breakers'")
 }

@@ -71,7 +71,11 @@ pub fn connect(description: Description) -> Building {
 
   proof each_panel_is_placed_once(main_panels, description)
   proof no_power_is_lost(main_panels, description)
-  Building { categories: description.categories.map(statement => statement.category), main_panels }
+  Building {
+    categories: description.categories.map(statement => statement.category),
+    main_panels,
+    breakers: description.breakers?.sizes else [],
+  }
 }
 
 fn index_categories(description: Description) -> Map<Text, Size> {
@@ -348,5 +352,6 @@ fn assemble(
     assemble(link.subpanel, description, loads, links, level + 1)
   })
 
-  Panel { name: description.panels[panel].name, loads: loads[panel], subpanels }
+  statement = description.panels[panel]
+  Panel { name: statement.name, rating: statement.rating?.amperes, loads: loads[panel], subpanels }
 }

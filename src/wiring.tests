@@ -92,3 +92,10 @@ test "a cycle is found whether or not a main panel leads to it" {
     `panel Y { feed X }`,
   ]) == "3: panel 'X' contains itself: X > Y > X"
 }
+
+test "the building has the breakers, and each panel has only its own rating" {
+  built = building_of([`panel Sub { rating 20 A }`, `panel Main { feed Sub }`, `breakers 30 15 A`])
+  expect built.breakers == [30, 15]
+  expect built.main_panels
+    == [Panel { name: "Main", subpanels: [Panel { name: "Sub", rating: 20 }] }]
+}
