@@ -7,6 +7,11 @@ pub const max_volts_or_amperes = 100_000
 // The size of a breaker, or the rating of a feeder.
 pub type Amperes = Int where 1 <= it <= max_volts_or_amperes
 
+pub type Volts = Int where 1 <= it <= max_volts_or_amperes
+
+// The voltages of a main panel, and of everything below it.
+pub data Voltages { between_phases: Volts, to_neutral: Volts }
+
 pub data Category { name: Text, factor: Factor }
 
 // The phases that a load is wired to.

@@ -5,11 +5,16 @@ import ./feeders
 import ./parser
 import ./report
 import ./source { Mistake }
+import ./supplies
 import ./wiring
 
 // Fails with the first mistake that it finds.
 pub fn interpret(input: [u8]) -> Text {
-  building = wiring.connect(parser.parse(decode(input)))
+  description = parser.parse(decode(input))
+  building = wiring.connect(description)
+
+  // The report needs no voltages, but a file that gives any has to give them all.
+  if not description.supplies.is_empty() { _ = supplies.voltages_by_panel(description) }
   report.format(feeders.calculate(building), building.categories)
 }
 

@@ -14,7 +14,7 @@ test "any editor's line endings and byte-order mark are accepted" {
 test "lines are counted the same way, whatever ends them" {
   input = ["# one", "", "  three  ", ""].join(each("\n", "\r\n", "\r"))
   expect outcome(input)
-    == "f:3: expected 'let', 'category', 'panel' or 'breakers', but found 'three'\n  3 | three"
+    == "f:3: expected 'let', 'category', 'panel', 'supply' or 'breakers', but found 'three'\n  3 | three"
 }
 
 test "a comment can't hide a load behind a line separator" {
@@ -78,4 +78,49 @@ test "damaged input neither hangs nor panics" (position: u16, new_byte: u8?) {
     limits: tasks.Limits { cpu: :total(1s), memory: 1 << 28 },
     () => outcome(input).size,
   )
+}
+
+test "no word is reserved for supplies, and the report compares no rating" {
+  input = """
+    let V = 120
+    let A = 20
+    supply supply at 208/120 V
+    breakers 15 A
+    category rating at 100%
+    panel supply \{
+      rating 15 A
+      load rating V * A * 1 VA on A
+    }
+    """
+  expect interpret(input).lines() == [
+    "Feeder to supply, from the supply  VA           A  B  C  Total",
+    "  rating                           raw      2,400  0  0  2,400",
+    "                                   reduced  2,400  0  0  2,400",
+    "  ALL LOADS                        raw      2,400  0  0  2,400",
+    "                                   reduced  2,400  0  0  2,400",
+  ]
+}
+
+test "once a file has a supply, a forgotten feed stops the report" {
+  input = """
+    supply Main at 400/230 V
+    category heat at 100%
+    panel Main \{
+      load heat 2 kVA on A
+    }
+    panel Kitchen \{
+      load heat 30 kVA on A B C
+    }
+    """
+  expect outcome(input)
+    == "f:6: panel 'Kitchen' has no supply, and no panel feeds it\n  6 | panel Kitchen \{"
+}
+
+test "a wrong or missing supply is only reported if there's no other mistake" {
+  supply = each("supply Nowhere at 208/120 V", "supply Shed at 208/120 V")
+  fault = each("load heat 1 VA on A", "feed Main", "feed Nowhere", "panel Shed \{}", "rating 0 A")
+  expect interpret("{supply}\npanel Shed \{}\npanel Main \{\n{fault}\n}") fails Mistake {
+    line: 4,
+    ..,
+  }
 }

@@ -1,7 +1,7 @@
 // Reads the statements of a description. Panels and categories are looked up later, so they can
 // come in any order.
 import ./amount { Kind }
-import ./building { Amperes, Category, Connection, max_volts_or_amperes }
+import ./building { Amperes, Category, Connection, Voltages, max_volts_or_amperes }
 import ./demand { Factor, Power, Rate, Tier, full_rate, max_power, max_rate }
 import ./formula { Constants }
 import ./fraction { Fraction }
@@ -13,6 +13,9 @@ pub data CategoryStatement { line: Int, category: Category }
 pub data PanelStatement { line: Int, name: Text, rating: RatingStatement? = none }
 
 pub data RatingStatement { line: Int, amperes: Amperes }
+
+// `panel` is the name of the panel that's supplied.
+pub data SupplyStatement { line: Int, panel: Text, voltages: Voltages }
 
 pub data BreakersStatement { line: Int, sizes: List<Amperes> }
 
@@ -35,6 +38,7 @@ pub data Description {
   panels: List<PanelStatement> = [],
   loads: List<LoadStatement> = [],
   feeds: List<FeedStatement> = [],
+  supplies: List<SupplyStatement> = [],
   breakers: BreakersStatement? = none,
 }
 
@@ -62,10 +66,12 @@ fn Parser.read_top_statement(edit self) {
     @read_category()
   } else if @reader.eat_keyword("let") {
     @read_constant()
+  } else if @reader.eat_keyword("supply") {
+    @read_supply()
   } else if @reader.eat_keyword("breakers") {
     @read_breakers()
   } else {
-    fail @reader.unexpected("'let', 'category', 'panel' or 'breakers'")
+    fail @reader.unexpected("'let', 'category', 'panel', 'supply' or 'breakers'")
   }
 
   @reader.end_statement()
@@ -146,6 +152,24 @@ fn Parser.read_phase(edit self) -> Phase {
   }
 
   fail @reader.unexpected("phases with spaces between them, as in 'on A B C'")
+}
+
+// supply NAME at VOLTS/VOLTS V
+fn Parser.read_supply(edit self) {
+  panel = @reader.name("panel")
+  @reader.expect_keyword("at")
+  first = @read_whole_number("volts")
+  @reader.expect_symbol("/")
+  second = @read_whole_number("volts")
+  @reader.expect_keyword("V")
+
+  (higher, lower) = (max(first, second), min(first, second))
+  if not (17 * lower <= 10 * higher <= 20 * lower) {
+    fail @reader.mistake("the higher voltage has to be from 1.7 to 2 times the lower")
+  }
+
+  voltages = Voltages { between_phases: higher, to_neutral: lower }
+  @description.supplies.push(SupplyStatement { line: @reader.line, panel, voltages })
 }
 
 // rating AMPERES A

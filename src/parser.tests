@@ -117,9 +117,9 @@ test "a load needs a size and its phases" {
 
 test "a statement that's out of place is refused" {
   expect problem_with("load c 5 VA on A")
-    == "1: expected 'let', 'category', 'panel' or 'breakers', but found 'load'"
+    == "1: expected 'let', 'category', 'panel', 'supply' or 'breakers', but found 'load'"
   expect problem_with("panel Main \{}\n}")
-    == "2: expected 'let', 'category', 'panel' or 'breakers', but found '}'"
+    == "2: expected 'let', 'category', 'panel', 'supply' or 'breakers', but found '}'"
   expect problem_with(in_panel("category c at 5%"))
     == "2: expected 'load', 'feed', 'panel', 'rating' or '}', but found 'category'"
   expect problem_with(in_panel("panel Sub \{")) == "1: this '\{' is never closed"
@@ -178,7 +178,39 @@ test "amperes are one number and its unit, and never a formula" {
   }
 }
 
-test "a rating belongs in a panel, and the breakers at the top level" {
+test "a rating belongs in a panel, and supplies and breakers at the top level" {
   expect problem_with("rating 20 A").ends_with("but found 'rating'")
+  expect problem_with(in_panel("supply Main at 208/120 V")).ends_with("but found 'supply'")
   expect problem_with(in_panel("breakers 20 A")).ends_with("but found 'breakers'")
+}
+
+test "a supply's voltages may come in either order" {
+  expect parse("supply \"Plant room\" at " + each("208/120 V", "120/208V", "120 / 208 V")).supplies
+    == [
+      SupplyStatement {
+        line: 1,
+        panel: "Plant room",
+        voltages: Voltages { between_phases: 208, to_neutral: 120 },
+      },
+    ]
+}
+
+test "the higher voltage is from 1.7 to 2 times the lower" {
+  accepted = each("170/100", "100/200", "2/1", "100000/58823")
+  expect problem_with("supply Main at {accepted} V") == "none"
+
+  refused = each("169/100", "100/201", "120/120", "100000/58824")
+  expect problem_with("supply Main at {refused} V")
+    == "1: the higher voltage has to be from 1.7 to 2 times the lower"
+}
+
+test "volts are whole numbers from 1 to 100,000" {
+  volts = each("0/0", "100001/57735", "57735/100001", "207.8/120", "208/120.0")
+  expect problem_with("supply Main at {volts} V")
+    == "1: volts have to be a whole number from 1 to 100,000"
+}
+
+test "a supply has two voltages and their unit, and never a formula" {
+  volts = each("208 V", "208/120", "208/120 VA", "208/low V", "2 * 104/120 V", "416/2/120 V")
+  expect parse("let low = 120\nsupply Main at {volts}") fails source.Mistake { line: 2, .. }
 }
