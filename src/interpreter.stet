@@ -1,14 +1,18 @@
-// Turns the bytes of a description into its report, without using any port.
+// Turns the bytes of a description into its report or its schedule, without using any port.
 import printf
 import unicode
 import ./feeders
 import ./parser
 import ./report
+import ./schedule
 import ./source { Mistake }
 import ./supplies
 import ./wiring
 
-// Fails with the first mistake that it finds.
+// What's to be printed, and whether it shows a rating that's too small.
+pub data Output { text: Text, has_too_small: Bool = false }
+
+// Returns the report, or fails with the first mistake that it finds.
 pub fn interpret(input: [u8]) -> Text {
   description = parser.parse(decode(input))
   building = wiring.connect(description)
@@ -16,6 +20,14 @@ pub fn interpret(input: [u8]) -> Text {
   // The report needs no voltages, but a file that gives any has to give them all.
   if not description.supplies.is_empty() { _ = supplies.voltages_by_panel(description) }
   report.format(feeders.calculate(building), building.categories)
+}
+
+// Like `interpret`, for the feeder schedule.
+pub fn interpret_amps(input: [u8]) -> Output {
+  description = parser.parse(decode(input))
+  building = wiring.connect(description)
+  entries = schedule.draw_up(building, supplies.voltages_by_panel(description))
+  Output { text: report.format_schedule(entries), has_too_small: schedule.has_too_small(entries) }
 }
 
 // Says where the mistake is, as compilers do, and then shows the offending line.

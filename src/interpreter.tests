@@ -119,8 +119,7 @@ test "once a file has a supply, a forgotten feed stops the report" {
 test "a wrong or missing supply is only reported if there's no other mistake" {
   supply = each("supply Nowhere at 208/120 V", "supply Shed at 208/120 V")
   fault = each("load heat 1 VA on A", "feed Main", "feed Nowhere", "panel Shed \{}", "rating 0 A")
-  expect interpret("{supply}\npanel Shed \{}\npanel Main \{\n{fault}\n}") fails Mistake {
-    line: 4,
-    ..,
-  }
+  input = "{supply}\npanel Shed \{}\npanel Main \{\n{fault}\n}"
+  expect interpret(input) fails Mistake { line: 4, .. }
+  expect interpret_amps(input) fails Mistake { line: 4, .. }
 }

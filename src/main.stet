@@ -1,13 +1,15 @@
-// panelload [FILE]
+// panelload [--amps] [FILE]
 //
-// Reads a building's description, and prints the raw and the reduced load on every feeder.
+// Reads a building's description, and prints the raw and the reduced load on every feeder, or
+// else its currents and its rating.
 import cli
 import io
-import ./interpreter
+import ./interpreter { Output }
 
 // Prints the raw and the reduced load on each phase of every feeder in a building.
 data Options {
   file: cli.FileOrDash?,  // the building's description, or else standard input
+  amps: Bool,             // print each feeder's currents and rating instead
 }
 
 Options is cli.Cli { file as "FILE" }
@@ -15,11 +17,16 @@ Options is cli.Cli { file as "FILE" }
 const exit_mistake: u8 = 1
 const exit_unreadable: u8 = 2
 const exit_output_lost: u8 = 3
+const exit_too_small: u8 = 4
 
 fn main() -> u8 {
   // After a mistake no report is printed, and the exit code says so.
   claim if interpreter.interpret failed _ { result == 1 and io.with_stdout never called }
-  claim before io.with_stdout(_) { interpreter.interpret returned _ }
+  claim if interpreter.interpret_amps failed _ { result == 1 and io.with_stdout never called }
+  claim before io.with_stdout(_) {
+    interpreter.interpret returned _ or interpreter.interpret_amps returned _
+  }
+
   claim never uses Stdout except [io.with_stdout, cli.report, cli.read]
 
   options = cli.read<Options>("panelload") catch e { return cli.report(e) }
@@ -28,14 +35,20 @@ fn main() -> u8 {
     return io.report(exit_unreadable, "panelload: {e}")
   }
 
-  report = interpreter.interpret(input) catch mistake {
+  output = {
+    if options.amps {
+      interpreter.interpret_amps(input)
+    } else {
+      Output { text: interpreter.interpret(input) }
+    }
+  } catch mistake {
     io.print_error(interpreter.describe(mistake, file?.text() else "<stdin>", input))
     return exit_mistake
   }
 
-  io.with_stdout(print => print(report)) catch e {
+  io.with_stdout(print => print(output.text)) catch e {
     return io.report(exit_output_lost, "panelload: the report is incomplete: {e}")
   }
 
-  0
+  if output.has_too_small { exit_too_small } else { 0 }
 }

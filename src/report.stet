@@ -1,15 +1,19 @@
-// Lays out the feeders' loads as one table, so that its columns line up from feeder to feeder.
+// Lays out the report or the schedule as one table, so that its columns line up from feeder to
+// feeder.
 import unicode
 import ./building { Category }
 import ./feeders { Feeder }
 import ./phases { PerPhase, Phase }
+import ./schedule { Entry }
 
 type Cells = List<Text>
+
+const main_source: Str = "the supply"
 
 // Each feeder comes before the ones that it supplies.
 pub fn format(main_feeders: [Feeder], categories: [Category]) -> Text {
   var rows = List<Cells>()
-  for feeder in main_feeders { add_feeder(edit rows, feeder, "the supply", categories) }
+  for feeder in main_feeders { add_feeder(edit rows, feeder, main_source, categories) }
   unicode.format_table(rows, [:left, :left, :right, :right, :right, :right])
 }
 
@@ -37,3 +41,30 @@ fn figures(label: Str, kind: Str, load: PerPhase) -> Cells {
 fn cells(label: Str, kind: Str, on_phase: fn(Phase) -> Text, total: Str) -> Cells {
   [label, kind, on_phase(:a), on_phase(:b), on_phase(:c), total]
 }
+
+// The feeders come in the same order as in the report.
+pub fn format_schedule(entries: [Entry]) -> Text {
+  var rows: List<Cells> = [
+    ["Feeder to", "From", "Volts", "A", "B", "C", "Needs", "Rating", "Status"],
+  ]
+  for entry in entries { add_entry(edit rows, entry, main_source) }
+  unicode.format_table(rows, [:left, :left, :left, :right, :right, :right, :right, :right, :left])
+}
+
+fn add_entry(edit rows: List<Cells>, entry: Entry, source: Str) {
+  rows.push([
+    entry.panel,
+    source,
+    "{entry.voltages.between_phases.with_commas()}/{entry.voltages.to_neutral.with_commas()}",
+    in_amperes(entry.tenths.a),
+    in_amperes(entry.tenths.b),
+    in_amperes(entry.tenths.c),
+    in_amperes(entry.needs),
+    entry.rating.amperes?.with_commas() else "-",
+    entry.rating.status.label,
+  ])
+
+  for subfeeder in entry.subfeeders { add_entry(edit rows, subfeeder, entry.panel) }
+}
+
+fn in_amperes(tenths: Size) -> Text { "{(tenths / 10).with_commas()}.{tenths % 10}" }

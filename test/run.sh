@@ -35,8 +35,15 @@ expect_text err 'no such file or folder'
 expect_exit 0 "$PROGRAM" --help
 expect_text out usage
 
+printf 'supply Main at 208/120 V\ncategory heat at 100%%\n' > small
+printf 'panel Main {\n  rating 20 A\n  load heat 2401 VA on A\n}\n' >> small
+expect_exit 0 "$PROGRAM" small
+expect_exit 4 "$PROGRAM" --amps small
+expect_text out 'TOO SMALL'
+
 # A report that's cut short mustn't look like a finished one.
 if [ -w /dev/full ]; then
   expect_exit 3 sh -c '"$0" "$1" > /dev/full' "$PROGRAM" "$examples/flats.panels"
   expect_text err 'the report is incomplete'
+  expect_exit 3 sh -c '"$0" --amps small > /dev/full' "$PROGRAM"
 fi
