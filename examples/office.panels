@@ -1,5 +1,8 @@
 # An office that uses every part of the language. The percentages are only an illustration.
 
+supply Main at 400/230 V
+breakers 16 20 25 32 40 50 63 80 100 125 A
+
 let floor_area = 420  # square metres
 let outlet = 180 VA
 let continuous = 125%
@@ -19,6 +22,7 @@ category kitchen {
 }
 
 panel Main {
+  rating 160 A
   feed LP-1
   feed LP-2
 

@@ -1,6 +1,7 @@
 import tasks
 
 const flats: Str = embed "../examples/flats.panels"
+const office: Str = embed "../examples/office.panels"
 
 fn outcome(input: [u8]) -> Text {
   interpret(input) catch mistake { describe(mistake, "f", input) }
@@ -70,14 +71,26 @@ test "a comma in a number doesn't split it into two arguments" {
 }
 
 // Changes one byte of a valid input, or truncates the input there.
-test "damaged input neither hangs nor panics" (position: u16, new_byte: u8?) {
-  var input = copy flats.bytes
+fn damage(valid: Str, position: u16, new_byte: u8?) -> List<u8> {
+  var input = copy valid.bytes
   index = Int(position) % input.size
   if new_byte is some(byte) { input[index] = byte } else { input.truncate(index) }
+  input
+}
+
+test "damaged input neither hangs nor panics" (position: u16, new_byte: u8?) {
+  input = damage(flats, position, new_byte)
   _ = tasks.isolated(
     limits: tasks.Limits { cpu: :total(1s), memory: 1 << 28 },
     () => outcome(input).size,
   )
+}
+
+test "damaged input neither hangs nor panics the schedule" (position: u16, new_byte: u8?) {
+  input = damage(office, position, new_byte)
+  _ = tasks.isolated(limits: tasks.Limits { cpu: :total(1s), memory: 1 << 28 }, () => {
+    interpret_amps(input).text catch mistake { describe(mistake, "f", input) }
+  })
 }
 
 test "no word is reserved for supplies, and the report compares no rating" {

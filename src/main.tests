@@ -5,6 +5,7 @@ const flats: Str = embed "../examples/flats.panels"
 const flats_report: Str = embed "../examples/flats.report"
 const office: Str = embed "../examples/office.panels"
 const office_report: Str = embed "../examples/office.report"
+const office_schedule: Str = embed "../examples/office.schedule"
 
 const undefined_category = """
   category lighting at 100%
@@ -30,11 +31,13 @@ test "a description is read from a file or from standard input" with scenarios {
   })
 }
 
-// The figures in office.report were checked by a separate calculation. If they have to change, work
-// them out again, and don't just save what the program prints.
-test "the example that uses the whole language has exactly its report" with scenarios {
+// The figures in office.report and office.schedule were checked by a separate calculation. If they
+// have to change, work them out again, and don't just save what the program prints.
+test "the example that uses the whole language has exactly its report and its schedule"
+    with scenarios {
   with_tool(() => {
     expect run_command("", input: office) == CommandResult { stdout: office_report }
+    expect run_command("--amps", input: office) == CommandResult { stdout: office_schedule }
   })
 }
 

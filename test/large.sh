@@ -8,6 +8,14 @@ expect_totals() {
   [ "$found" = " ALL LOADS raw $1 reduced $2" ] || { echo "wrong totals: $found"; exit 1; }
 }
 
+# Runs a description with more statements and --amps. Checks the exit code and the first feeder.
+expect_schedule() {
+  code=0
+  printf '%b\n' "$2" | cat - "$1" | "$PROGRAM" --amps > out || code=$?
+  found="$code: $(sed -n 2p out | tr -d , | tr -s ' ')"
+  [ "$found" = "$3" ] || { echo "wrong schedule: $found"; exit 1; }
+}
+
 # 20,000 panels of 10 loads each.
 awk 'BEGIN {
   print "category c {\n first 10 kVA at 100%\n rest at 50%\n}\npanel Main {"
@@ -21,6 +29,9 @@ awk 'BEGIN {
 "$PROGRAM" wide > out
 expect_totals '30000000 30000000 0 60000000' '15002500 15002500 0 30005000'
 test "$(grep -c '^Feeder' out)" = 20001
+expect_schedule wide 'supply Main at 208/120 V\nbreakers 15 100000 A' \
+  '4: Main the supply 208/120 144254.9 144254.9 0.0 144254.9 100000 TOO SMALL'
+test "$(grep -c ' 15  chosen$' out)" = 20000
 
 # The deepest nesting, with the largest total at the largest percentage.
 awk 'BEGIN {
@@ -30,6 +41,19 @@ awk 'BEGIN {
 }' > deep
 "$PROGRAM" deep > out
 expect_totals '0 0 1000000000000 1000000000000' '0 0 100000000000000 100000000000000'
+expect_schedule deep 'supply P0 at 2/1 V' \
+  '0: P0 the supply 2/1 0.0 0.0 100000000000000.0 100000000000000.0 - unrated'
+
+# 5,001 categories with different totals, each reduced to 1 kVA. Each draws 8 1/3 A, so any rounding
+# before they're all added would show.
+awk 'BEGIN {
+  for (at = 0; at < 5001; at++) print "category c" at " {\n first 1 kVA at 100%\n rest at 0%\n}"
+  print "panel Main {\n rating 41675 A"
+  for (at = 0; at < 5001; at++) print "load c" at " " (1000000 + at) " VA on B"
+  print "}"
+}' > varied
+expect_schedule varied 'supply Main at 208/120 V' \
+  '0: Main the supply 208/120 0.0 41675.0 0.0 41675.0 41675 ok'
 
 # A cycle that's much longer than the deepest nesting.
 awk 'BEGIN {

@@ -24,6 +24,9 @@ for example in flats office; do
   diff "$examples/$example.report" out
 done
 
+expect_exit 0 "$PROGRAM" --amps "$examples/office.panels"
+diff "$examples/office.schedule" out
+
 printf 'panel Main {\n  load heat 1 kVA on A\n}\n' > undefined
 expect_exit 1 "$PROGRAM" undefined
 expect_text err "undefined:2: category 'heat' isn't defined"
