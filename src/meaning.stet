@@ -1,5 +1,5 @@
-// What a description's statements mean, as terms for the claims in wiring.stet. Nothing here runs,
-// and nothing here calls the code that it judges.
+// What a description's statements mean, as terms for the claims in wiring.stet and supplies.stet.
+// Nothing here runs, and nothing here calls the code that it judges.
 import ./building { Load, Panel }
 import ./parser { Description, FeedStatement, LoadStatement }
 import ./source { Mistake }
@@ -39,12 +39,13 @@ pub spec fn are_loads_of(
   }
 }
 
-// The panel has just the loads and the subpanels that were written in it, in their order, and so
-// does every panel below it.
+// The panel has just the rating, the loads and the subpanels that were written in it, in their
+// order, and so does every panel below it.
 pub spec fn is_as_written(panel: Panel, description: Description) -> Bool {
   position = panel_named(description, panel.name)
   feeds = feeds_in(description, position)
   position >= 0
+    and panel.rating == description.panels[position].rating?.amperes
     and are_loads_of(panel.loads, loads_in(description, position), description)
     and panel.subpanels.size == feeds.size
     and every at, subpanel in panel.subpanels {
@@ -231,4 +232,22 @@ pub spec fn is_right_mistake(mistake: Mistake, description: Description) -> Bool
   } else {
     blames_the_depth(mistake, description)
   }
+}
+
+// Whether the supply at this position is for a panel that's undefined, is fed, or has one already.
+pub spec fn is_wrong_supply(description: Description, at: Int) -> Bool {
+  if not (0 <= at < description.supplies.size) { return false }
+  name = description.supplies[at].panel
+  panel_named(description, name) < 0
+    or is_fed(description, name)
+    or any earlier in 0..at { description.supplies[earlier].panel == name }
+}
+
+pub spec fn has_wrong_supply(description: Description) -> Bool {
+  any at in 0..description.supplies.size { is_wrong_supply(description, at) }
+}
+
+// Whether the panel has neither a feeder nor a supply.
+pub spec fn is_unsupplied(description: Description, name: Str) -> Bool {
+  not is_fed(description, name) and every supply in description.supplies { supply.panel != name }
 }

@@ -41,6 +41,15 @@ pub fn connect(description: Description) -> Building {
       and every panel in result.main_panels { is_as_written(panel, description) }
   }
 
+  // It has just the breakers that were listed.
+  claim if succeeds {
+    if description.breakers is some(listed) {
+      result.breakers == listed.sizes
+    } else {
+      result.breakers.is_empty()
+    }
+  }
+
   // Every panel is in those trees exactly once, and so each load is too.
   claim if succeeds {
     (every load in description.loads { load.panel < description.panels.size })
