@@ -19,7 +19,7 @@ const usual = Voltages { between_phases: 208, to_neutral: 120 }
 // Takes the statements of the main panel.
 fn currents_of(lines: [Str], voltages: Voltages = usual) -> Currents {
   built = wiring.connect(parser.parse("{categories}\npanel Main \{\n{lines.join("\n")}\n}"))
-  calculate(built.main_panels[0], feeders.calculate(built)[0], voltages, built.categories.size)
+  calculate(built.main_panels[0], feeders.calculate(built)[0], built.categories, voltages)
 }
 
 test "a load's current depends on how many phases it's on" {

@@ -29,7 +29,7 @@ pub fn draw_up(building: Building, supplies: Map<Text, Voltages>) -> List<Entry>
   List.filled_by(building.main_panels.size, at => {
     panel = building.main_panels[at]
     voltages = supplies.get(panel.name) else panic("every main panel has a supply")
-    drawn = currents.calculate(panel, main_feeders[at], voltages, building.categories.size)
+    drawn = currents.calculate(panel, main_feeders[at], building.categories, voltages)
     make_entry(panel, drawn, voltages, building.breakers)
   })
 }

@@ -8,10 +8,9 @@ import ./source { Mistake }
 // without may only be a subpanel whose `feed` was forgotten.
 pub fn voltages_by_panel(description: Description) -> Map<Text, Voltages> {
   // It fails just when a supply is wrong or missing.
-  claim fails == (
-    has_wrong_supply(description)
-      or any panel in description.panels { is_unsupplied(description, panel.name) }
-  )
+  claim fails
+    == (has_wrong_supply(description)
+      or any panel in description.panels { is_unsupplied(description, panel.name) })
 
   // The line that's named has the fault, and a wrong supply comes before a missing one.
   claim if fails mistake {
@@ -36,7 +35,10 @@ pub fn voltages_by_panel(description: Description) -> Map<Text, Voltages> {
 
   defined = Set.of(description.panels.map(panel => panel.name))
   fed_on = Map.of(description.feeds, feed => (feed.subpanel, feed.line))
-  prove every name: Text { defined.has(name) == (meaning.panel_named(description, name) >= 0) }
+  prove every name: Text {
+    defined.has(name) == (meaning.panel_named(description, name) >= 0)
+  }
+
   prove every name: Text { fed_on.has(name) == is_fed(description, name) }
 
   var supplied = Map<Text, SupplyStatement>()
