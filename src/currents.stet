@@ -74,7 +74,7 @@ pub spec fn is_enough(tenths: Int, current: [Term], voltages: Voltages) -> Bool 
   10 * sum.numerator <= tenths * (sum.denominator * ampere_in_parts(voltages))
 }
 
-spec fn is_rounded_up(tenths: Int, current: [Term], voltages: Voltages) -> Bool {
+pub spec fn is_rounded_up(tenths: Int, current: [Term], voltages: Voltages) -> Bool {
   is_enough(tenths, current, voltages) and not is_enough(tenths - 1, current, voltages)
 }
 

@@ -5,6 +5,7 @@
 import cli
 import io
 import ./interpreter { Output }
+import ./schedule
 
 // Prints the raw and the reduced load on each phase of every feeder in a building.
 data Options {
@@ -28,6 +29,11 @@ fn main() -> u8 {
   }
 
   claim never uses Stdout except [io.with_stdout, cli.report, cli.read]
+
+  // A schedule that has a rating below its feeder's needs never ends in success.
+  claim every schedule.draw_up(_, _) returned entries {
+    if any entry in entries { schedule.has_undersized(entry) } { result == 4 or result == 3 }
+  }
 
   options = cli.read<Options>("panelload") catch e { return cli.report(e) }
   file = options.file?.file()

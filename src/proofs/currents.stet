@@ -60,3 +60,8 @@ proof fn rows_give_the_terms(
     row.reduced.a + row.reduced.b + row.reduced.c == whole_below(panel, categories, row.category)
   }
 }
+
+pub proof fn more_is_enough(tenths: Int, more: Int, current: [Term], voltages: Voltages) {
+  require is_rounded_up(tenths, current, voltages), tenths <= more
+  claim is_enough(more, current, voltages)
+}
