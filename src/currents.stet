@@ -138,7 +138,6 @@ fn draw(panel: Panel, feeder: Feeder, categories: [Category], voltages: Voltages
 
   var raw = add_up(panel.loads, voltages, categories.size), subfeeders = List<Currents>()
   for at, subpanel in panel.subpanels {
-    invariant raw.size == categories.size and subfeeders.size == at
     invariant every category, sum in raw {
       is_sum(sum, panel.loads, panel.subpanels[..at], category, voltages)
     }
