@@ -1,7 +1,8 @@
 # panelload
 
 Describe a building's panels, loads and demand factors in a small language, and `panelload` prints
-the raw and the reduced load on each phase of every feeder.
+the raw and the reduced load on each phase of every feeder. With `--amps` it prints a
+[schedule](#the-feeder-schedule) of their currents and breaker sizes instead.
 
     stet build
     tmp/main examples/flats.panels
@@ -72,12 +73,15 @@ follow it. `#` begins a comment, and case matters.
 | `category NAME at 75%` | A category whose whole total counts at one percentage. |
 | `category NAME { … }` | A category with tiers. |
 | `let NAME = FORMULA` | A constant, for the lines below it. |
+| `supply NAME at 208/120 V` | The voltages of a main panel and everything below it. |
+| `breakers 15 20 30 A` | The sizes to choose from, in any order. A file has at most one list. |
 
 | In a panel | Meaning |
 |-|-|
 | `load CATEGORY SIZE on A B` | A load, divided equally among one, two or three of the phases A, B and C. |
 | `panel NAME { … }` | A panel that this one feeds. |
 | `feed NAME` | The same, for a panel that's written at the top level. A panel has only one feeder. |
+| `rating 100 A` | The rating of this panel's own feeder. A panel has at most one. |
 
 | In a category | Meaning |
 |-|-|
@@ -97,6 +101,15 @@ next 0.0001%. A tier's size has to be a whole number of VA.
 
 Write numbers as `3000` and `0.8`. A comma between two digits is refused, so `max(2, 3)` needs its
 space.
+
+Volts and amperes are whole numbers from 1 to 100,000, and never formulas. A supply's higher voltage
+is between phases, and its lower is to neutral. Either may come first, and the higher has to be from
+1.7 to 2 times the lower. `supply`, `breakers` and `rating` may come before or after the statements
+around them, and reserve no word.
+
+A main panel is one that no other feeds, and only a main panel can have a `supply`. If the file has
+any `supply`, or `--amps` is given, each main panel needs exactly one. That catches a forgotten
+`feed`.
 
 ## How a feeder is worked out
 
@@ -118,6 +131,44 @@ the next feeder, but it's done in each category, and so adds up in `ALL LOADS`.
 A reduction applies to all of a category's phases alike, so one phase can show less on a feeder than
 on a feeder below it, as lighting on A does in the example.
 
+## The feeder schedule
+
+```
+$ tmp/main --amps examples/office.panels
+Feeder to   From        Volts       A     B     C  Needs  Rating  Status
+Main        the supply  400/230  81.1  78.6  90.4   90.4     160  ok
+LP-1        Main        400/230  20.6  30.7  25.6   30.7      32  chosen
+LP-2        Main        400/230  33.2  35.2  40.5   40.5      50  chosen
+Plant room  Main        400/230  33.8  18.8  33.8   33.8      40  chosen
+```
+
+**A, B and C** are in amperes. Before any reduction, a load draws:
+
+| A load on | Draws on each of its phases |
+|-|-|
+| one phase | its size ÷ the lower voltage |
+| two phases | its size ÷ the higher voltage |
+| three phases | a third of its size ÷ the lower voltage |
+
+In each category, the currents of all the loads below the feeder are added up, and multiplied by the
+feeder's reduced total ÷ its raw total, as the report prints them. The categories are added exactly,
+and only then rounded up to 0.1 A.
+
+**Needs** is the largest of those three and the Needs of each feeder that this one supplies.
+
+| Status | The **Rating** is |
+|-|-|
+| `ok` | The panel's `rating`. |
+| `chosen` | The smallest listed breaker that's at least Needs, for a panel with no `rating`. |
+| `unrated` | `-`, since there's neither a `rating` nor a list of breakers. |
+| `TOO SMALL` | Below Needs. It's the panel's `rating`, or else the largest breaker. |
+
+If any is `TOO SMALL`, the whole schedule is still printed, and the exit code is 4. Without
+`--amps`, no rating is compared.
+
+The schedule has limits. Currents add as plain numbers, with no phase angles, which errs high.
+Transformers and neutrals aren't covered.
+
 ## Mistakes
 
 A mistake stops the run before any figure is printed:
@@ -129,7 +180,8 @@ $ echo 'panel Main { feed Main }' | tmp/main
 ```
 
 The exit code is 1 for a mistake in the description, 2 for a wrong option or a file that can't be
-read, and 3 if the report couldn't be written.
+read, 3 if the report or the schedule couldn't be written, and otherwise 4 if the schedule has a
+rating that's too small.
 
 ## What's proved, and what's tested
 
@@ -140,14 +192,18 @@ Proved, from the statements to the tree of panels:
 
 - Every panel is in the tree exactly once. It has just the loads that were written in it, each with
   its own category, size and phases, and just the subpanels that it feeds. The main panels are those
-  that nothing feeds, and each category keeps its own tiers.
+  that nothing feeds. Each category keeps its own tiers, and each panel its own rating. The breakers
+  are those that were listed.
 - In each category, the raw loads below the main panels add up to all the loads that were written.
 - An undefined category, a panel that contains itself, and a second feeder to a panel each stop the
   run.
-- The statements are only refused if they have one of those faults, an undefined or repeated name or
-  no panels, or go past the limit on the total load or on depth. The line that's named is that of a
-  statement with the fault: for an undefined category, a load that uses it, and for a panel that
-  contains itself, a feed in the cycle. With no panels, it's line 1.
+- Supplies aside, the statements are only refused if they have one of those faults, an undefined or
+  repeated name or no panels, or go past the limit on the total load or on depth. The line that's
+  named is that of a statement with the fault: for an undefined category, a load that uses it, and
+  for a panel that contains itself, a feed in the cycle. With no panels, it's line 1.
+- The check of the supplies fails just when one is for a panel that's undefined, fed or already
+  supplied, or else a main panel has none. It names a line with that fault. Otherwise each main
+  panel gets the voltages that were written for it.
 
 Proved, from the tree to the figures:
 
@@ -162,21 +218,36 @@ Proved, from the tree to the figures:
 - If a category's reduced whole is no more than its raw one, neither is its figure for any phase.
   That isn't so of `ALL LOADS`, where a category that counts above 100% can raise one phase.
 
-It's also proved that once a mistake has been passed up to the command, no report is printed and the
-exit code is 1.
+Proved, from the tree and its voltages to the schedule's figures:
 
-Checked at run time: overflow and indexes, and that a cycle which the graph library reports really
-follows the feeds. The proofs cover the runs that pass those checks, and any other run stops with a
-panic. They also rely on the claims of Stet's own libraries.
+- Each current comes from the combined raw loads below its feeder, at its main panel's voltages.
+  It's reduced once in each category, added exactly, and rounded up to the next 0.1 A.
+- Needs, Rating and Status are as described above, for every feeder.
+- No feeder needs less than its exact current on any phase, or than a feeder at any depth below it.
+- The status is `TOO SMALL` just where the rating is below Needs. If any rating is, the command
+  never exits with 0.
+
+It's also proved that once a mistake has been passed up to the command, no report or schedule is
+printed and the exit code is 1.
+
+Checked at run time: overflow and indexes, that a cycle which the graph library reports really
+follows the feeds, and that the schedule is given voltages for every main panel. The proofs cover
+the runs that pass those checks, and any other run stops with a panic. They also rely on the claims
+of Stet's own libraries.
 
 Only tested:
 
 - Reading the text into statements, which includes the panel and the line that each belongs to.
+- The rules for volts and amperes, which voltage is the higher, and refusing a second `breakers` or
+  `rating`.
+- That the supplies are checked last, and for the report only if there are any.
+- That a schedule with no rating that's too small exits with 0.
 - Working out formulas, and rounding a size or a percentage up.
 - Which phases get the VA that are left over in sharing.
 - Which of a cycle's feeds is named, and the wording of most messages.
 - That panels more than 1,000 deep are refused.
 - Passing the tree, its figures or a mistake from one stage to the next, and printing them.
 
-The tests compare generated formulas, and the whole report on generated buildings, with separate,
-plain models. They also compare both examples' reports in full.
+The tests compare generated formulas, and the whole report and schedule on generated buildings, with
+separate, plain models. They also compare both examples' reports, and the office's schedule, in
+full.
