@@ -219,8 +219,8 @@ test "a wrong supply stops the run, with or without --amps" with scenarios {
   with_tool(() => {
     expect run_command(options, input: transformer) == CommandResult {
       exit_code: 1,
-      stderr: "<stdin>:2: panel 'Sub' can't have a supply, since another panel feeds it, on line 4\n"
-        + "  2 | supply Sub at 208/120 V\n",
+      stderr: "<stdin>:2: panel 'Sub' can't have a supply, since another panel feeds it, "
+        + "on line 4\n  2 | supply Sub at 208/120 V\n",
     }
 
     expect run_command(options, input: far_apart) == CommandResult {

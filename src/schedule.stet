@@ -29,9 +29,11 @@ pub data Entry {
 
 // Whether this is the smallest listed breaker that's enough, or the largest if none is.
 spec fn is_best_breaker(amperes: Int, needs: Int, breakers: [Amperes]) -> Bool {
-  (any listed in breakers { listed == amperes }) and every other in breakers {
-    if 10 * other >= needs { needs <= 10 * amperes <= 10 * other }
-      and (10 * amperes >= needs or other <= amperes)
+  is_listed = any listed in breakers { listed == amperes }
+  if 10 * amperes >= needs {
+    is_listed and every other in breakers { other >= amperes or 10 * other < needs }
+  } else {
+    is_listed and every other in breakers { other <= amperes }
   }
 }
 
