@@ -1,7 +1,11 @@
 # Notes
 
 ## Open questions about the spec
-None.
+- **With `--kva`, may a phase be rounded down so that its row adds up?** The ticket rounds every
+  figure up, but the spec and rule 4 say that the phases add up to the whole. Both can't hold for
+  1,000 VA on three phases, which would be 0.4, 0.4 and 0.4 with a Total of 1.0. Rule 4 is kept, so
+  that row is 0.4, 0.3 and 0.3, and a phase can show up to 66 VA less than it does in VA. Raising
+  the Total to 1.2 instead could show a feeder with less than one that it supplies, against rule 5.
 
 ## Rules that must always hold
 1. A feeder's raw load is every load below it, each counted once, on the phases that it's wired to.
@@ -17,10 +21,17 @@ None.
 8. A rating below what its feeder needs is never shown as `ok` or `chosen`, and the schedule then
    never exits 0.
 9. Every current comes from the combined raw loads below its feeder, reduced once.
+10. No figure under Total is less in kVA than it is in VA.
+11. `--kva` changes only how the report's figures are shown. Without it, the report is in whole VA,
+    and it never affects the schedule.
 
 ## Other rules
 - Main panels are reported in the order that they're defined, each followed by the panels below it
   in the order that they're fed. Categories come in the order that they're defined.
+- With `--kva`, each row comes from its own figures in VA, and each figure is rounded up to 0.1 kVA.
+  But if the phases would then add up to more than the Total, the one or two with the least above a
+  whole tenth are rounded down, C before B in a tie.
+- `--kva` with `--amps` is a wrong option, and is refused before any input is read.
 - Only one mistake is reported. A mistake within a statement, a second `breakers` or a second
   `rating` is found before an undefined or repeated name of a panel or a category, and that before a
   cycle or a second feeder. When there's no other mistake, the first `supply` for a panel that's
