@@ -13,13 +13,13 @@ import ./wiring
 pub data Output { text: Text, has_too_small: Bool = false }
 
 // Returns the report, or fails with the first mistake that it finds.
-pub fn interpret(input: [u8]) -> Text {
+pub fn interpret(input: [u8], unit: report.Unit = :va) -> Text {
   description = parser.parse(decode(input))
   building = wiring.connect(description)
 
   // The report needs no voltages, but a file that gives any has to give them all.
   if not description.supplies.is_empty() { _ = supplies.voltages_by_panel(description) }
-  report.format(feeders.calculate(building), building.categories)
+  report.format(feeders.calculate(building), building.categories, unit)
 }
 
 // Like `interpret`, for the feeder schedule.

@@ -1,4 +1,4 @@
-// panelload [--amps] [FILE]
+// panelload [--kva | --amps] [FILE]
 //
 // Reads a building's description, and prints the raw and the reduced load on every feeder, or
 // else its currents and its rating.
@@ -10,8 +10,9 @@ import ./schedule
 // Prints the raw and the reduced load on each phase of every feeder in a building.
 data Options {
   file: cli.FileOrDash?,  // the building's description, or else standard input
+  kva: Bool,              // print the loads in kVA to one decimal, and not in VA
   amps: Bool,             // print each feeder's currents and rating instead
-}
+} where not (kva and amps), "--kva can't be used with --amps, since the schedule has no VA in it"
 
 Options is cli.Cli { file as "FILE" }
 
@@ -45,7 +46,7 @@ fn main() -> u8 {
     if options.amps {
       interpreter.interpret_amps(input)
     } else {
-      Output { text: interpreter.interpret(input) }
+      Output { text: interpreter.interpret(input, if options.kva { :kva } else { :va }) }
     }
   } catch mistake {
     io.print_error(interpreter.describe(mistake, file?.text() else "<stdin>", input))

@@ -43,9 +43,10 @@ test "the example that uses the whole language has exactly its report and its sc
 
 test "an undefined category stops the run with the offending line" with scenarios {
   message = "3: category 'ligthing' isn't defined\n  3 | load ligthing 5 kVA on A\n"
+  options = each("", "--kva")
   with_tool(() => {
-    expect run_command("typo") == CommandResult { exit_code: 1, stderr: "typo:{message}" }
-    expect run_command("", input: undefined_category)
+    expect run_command("{options} typo") == CommandResult { exit_code: 1, stderr: "typo:{message}" }
+    expect run_command(options, input: undefined_category)
       == CommandResult { exit_code: 1, stderr: "<stdin>:{message}" }
   })
 }
@@ -202,7 +203,7 @@ test "each supply has its own voltages, and the largest breaker may be too small
   expect_schedule(input, exit_code: 4, schedule)
 }
 
-test "a wrong supply stops the run, with or without --amps" with scenarios {
+test "a wrong supply stops the run, whatever the options" with scenarios {
   transformer = """
     supply Main at 480/277 V
     supply Sub at 208/120 V
@@ -215,7 +216,7 @@ test "a wrong supply stops the run, with or without --amps" with scenarios {
     panel Main \{ load heat 2 kVA on A }
     supply Main at 480/120 V
     """
-  options = each("", "--amps")
+  options = each("", "--amps", "--kva")
   with_tool(() => {
     expect run_command(options, input: transformer) == CommandResult {
       exit_code: 1,
@@ -237,5 +238,227 @@ test "--amps needs a supply, even if the file has none" with scenarios {
       exit_code: 1,
       stderr: "flats:11: panel 'Main' has no supply, and no panel feeds it\n  11 | panel Main \{\n",
     }
+  })
+}
+
+// Checks the report of a description, both from standard input and from a file.
+fn expect_report(options: Str, input: Str, report: Str) {
+  with_tool(() => {
+    write_file("building", input)
+    expected = CommandResult { stdout: "{report}\n" }
+    expect run_command(options, input: input) == expected
+    expect run_command("{options} building") == expected
+  })
+}
+
+test "--kva prints the same report in kVA" with scenarios {
+  input = """
+    category lighting \{
+      first 3 kVA at 100%
+      up to 120 kVA at 35%
+      rest at 25%
+    }
+    category motors at 125%
+    panel Main \{
+      load motors 7.2 kVA on A B C
+      panel Flat-1 \{ load lighting 6 kVA on A }
+      panel Flat-2 \{ load lighting 4 kVA on B C }
+    }
+    """
+  report = """
+    Feeder to Main, from the supply  kVA        A    B    C  Total
+      lighting                       raw      6.0  2.0  2.0   10.0
+                                     reduced  3.3  1.1  1.1    5.5
+      motors                         raw      2.4  2.4  2.4    7.2
+                                     reduced  3.0  3.0  3.0    9.0
+      ALL LOADS                      raw      8.4  4.4  4.4   17.2
+                                     reduced  6.3  4.1  4.1   14.5
+
+    Feeder to Flat-1, from Main      kVA        A    B    C  Total
+      lighting                       raw      6.0  0.0  0.0    6.0
+                                     reduced  4.1  0.0  0.0    4.1
+      ALL LOADS                      raw      6.0  0.0  0.0    6.0
+                                     reduced  4.1  0.0  0.0    4.1
+
+    Feeder to Flat-2, from Main      kVA        A    B    C  Total
+      lighting                       raw      0.0  2.0  2.0    4.0
+                                     reduced  0.0  1.7  1.7    3.4
+      ALL LOADS                      raw      0.0  2.0  2.0    4.0
+                                     reduced  0.0  1.7  1.7    3.4
+    """
+  expect_report("--kva", input, report)
+}
+
+test "a figure between two tenths of a kVA is rounded up" with scenarios {
+  input = """
+    category general at 100%
+    panel Bell \{ load general 1 VA on C }
+    panel Exact \{ load general 1200 VA on B }
+    panel Over \{ load general 1201 VA on B }
+    panel Spare \{ }
+    """
+  report = """
+    Feeder to Bell, from the supply   kVA        A    B    C  Total
+      general                         raw      0.0  0.0  0.1    0.1
+                                      reduced  0.0  0.0  0.1    0.1
+      ALL LOADS                       raw      0.0  0.0  0.1    0.1
+                                      reduced  0.0  0.0  0.1    0.1
+
+    Feeder to Exact, from the supply  kVA        A    B    C  Total
+      general                         raw      0.0  1.2  0.0    1.2
+                                      reduced  0.0  1.2  0.0    1.2
+      ALL LOADS                       raw      0.0  1.2  0.0    1.2
+                                      reduced  0.0  1.2  0.0    1.2
+
+    Feeder to Over, from the supply   kVA        A    B    C  Total
+      general                         raw      0.0  1.3  0.0    1.3
+                                      reduced  0.0  1.3  0.0    1.3
+      ALL LOADS                       raw      0.0  1.3  0.0    1.3
+                                      reduced  0.0  1.3  0.0    1.3
+
+    Feeder to Spare, from the supply  kVA        A    B    C  Total
+      ALL LOADS                       raw      0.0  0.0  0.0    0.0
+                                      reduced  0.0  0.0  0.0    0.0
+    """
+  expect_report("--kva", input, report)
+}
+
+test "a figure in kVA has commas from 1,000 up" with scenarios {
+  input = """
+    category furnace at 80%
+    panel Works \{
+      load furnace 3.75 MVA on A B C
+      panel Kiln \{ load furnace 999901 VA on A }
+    }
+    """
+  report = """
+    Feeder to Works, from the supply  kVA            A        B        C    Total
+      furnace                         raw      2,250.0  1,250.0  1,250.0  4,750.0
+                                      reduced  1,800.0  1,000.0  1,000.0  3,800.0
+      ALL LOADS                       raw      2,250.0  1,250.0  1,250.0  4,750.0
+                                      reduced  1,800.0  1,000.0  1,000.0  3,800.0
+
+    Feeder to Kiln, from Works        kVA            A        B        C    Total
+      furnace                         raw      1,000.0      0.0      0.0  1,000.0
+                                      reduced    800.0      0.0      0.0    800.0
+      ALL LOADS                       raw      1,000.0      0.0      0.0  1,000.0
+                                      reduced    800.0      0.0      0.0    800.0
+    """
+  expect_report("--kva", input, report)
+}
+
+test "loads are added and reduced in VA, with or without --kva" with scenarios {
+  input = """
+    category motors at 125%
+    panel Main \{
+      panel Pump-1 \{ load motors 1010 VA on A }
+      panel Pump-2 \{ load motors 1010 VA on A }
+    }
+    """
+  in_va = """
+    Feeder to Main, from the supply  VA           A  B  C  Total
+      motors                         raw      2,020  0  0  2,020
+                                     reduced  2,525  0  0  2,525
+      ALL LOADS                      raw      2,020  0  0  2,020
+                                     reduced  2,525  0  0  2,525
+
+    Feeder to Pump-1, from Main      VA           A  B  C  Total
+      motors                         raw      1,010  0  0  1,010
+                                     reduced  1,263  0  0  1,263
+      ALL LOADS                      raw      1,010  0  0  1,010
+                                     reduced  1,263  0  0  1,263
+
+    Feeder to Pump-2, from Main      VA           A  B  C  Total
+      motors                         raw      1,010  0  0  1,010
+                                     reduced  1,263  0  0  1,263
+      ALL LOADS                      raw      1,010  0  0  1,010
+                                     reduced  1,263  0  0  1,263
+    """
+  in_kva = """
+    Feeder to Main, from the supply  kVA        A    B    C  Total
+      motors                         raw      2.1  0.0  0.0    2.1
+                                     reduced  2.6  0.0  0.0    2.6
+      ALL LOADS                      raw      2.1  0.0  0.0    2.1
+                                     reduced  2.6  0.0  0.0    2.6
+
+    Feeder to Pump-1, from Main      kVA        A    B    C  Total
+      motors                         raw      1.1  0.0  0.0    1.1
+                                     reduced  1.3  0.0  0.0    1.3
+      ALL LOADS                      raw      1.1  0.0  0.0    1.1
+                                     reduced  1.3  0.0  0.0    1.3
+
+    Feeder to Pump-2, from Main      kVA        A    B    C  Total
+      motors                         raw      1.1  0.0  0.0    1.1
+                                     reduced  1.3  0.0  0.0    1.3
+      ALL LOADS                      raw      1.1  0.0  0.0    1.1
+                                     reduced  1.3  0.0  0.0    1.3
+    """
+  (options, report) = each(("", in_va), ("--kva", in_kva))
+  expect_report(options, input, report)
+}
+
+test "--kva compares no rating" with scenarios {
+  input = """
+    supply Shop at 208/120 V
+    category heat at 100%
+    panel Shop \{
+      rating 15 A
+      load heat 9.6 kVA on A B
+    }
+    """
+  report = """
+    Feeder to Shop, from the supply  kVA        A    B    C  Total
+      heat                           raw      4.8  4.8  0.0    9.6
+                                     reduced  4.8  4.8  0.0    9.6
+      ALL LOADS                      raw      4.8  4.8  0.0    9.6
+                                     reduced  4.8  4.8  0.0    9.6
+    """
+  expect_report("--kva", input, report)
+}
+
+test "phases in kVA add up to their total, and ALL LOADS comes from its own VA" with scenarios {
+  input = """
+    category heat at 100%
+    category outlets at 50%
+    panel Main \{
+      load heat 1010 VA on A B C
+      load outlets 2020 VA on B C
+      load outlets 10 VA on A
+    }
+    """
+  report = """
+    Feeder to Main, from the supply  kVA        A    B    C  Total
+      heat                           raw      0.4  0.4  0.3    1.1
+                                     reduced  0.4  0.4  0.3    1.1
+      outlets                        raw      0.1  1.0  1.0    2.1
+                                     reduced  0.1  0.5  0.5    1.1
+      ALL LOADS                      raw      0.4  1.4  1.3    3.1
+                                     reduced  0.4  0.9  0.8    2.1
+    """
+  expect_report("--kva", input, report)
+}
+
+test "--kva with --amps is a wrong option, whatever the input" with scenarios {
+  input = """
+    supply Shop at 208/120 V
+    category heat at 100%
+    panel Shop \{
+      rating 15 A
+      load heat 9.6 kVA on A B
+    }
+    """
+  options = each("--kva --amps", "--amps --kva", "--kva --amps typo", "--kva --amps missing")
+  with_tool(() => {
+    expect run_command(options, input: input) == CommandResult {
+      exit_code: 2,
+      stderr: "panelload: --kva can't be used with --amps, since the schedule has no VA in it "
+        + "(see --help)\n",
+    }
+  })
+}
+
+test "--help describes --kva" with scenarios {
+  with_tool(() => {
+    expect run_command("--help").stdout.contains("--kva   print the loads in kVA to one decimal")
   })
 }

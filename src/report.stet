@@ -3,6 +3,7 @@
 import unicode
 import ./building { Category }
 import ./feeders { Feeder }
+import ./kva
 import ./phases { PerPhase, Phase }
 import ./schedule { Entry }
 
@@ -10,32 +11,58 @@ type Cells = List<Text>
 
 const main_source: Str = "the supply"
 
+// What the report's figures are shown in.
+pub table Unit | symbol: Str {
+  va           | "VA"
+  kva          | "kVA"
+}
+
 // Each feeder comes before the ones that it supplies.
-pub fn format(main_feeders: [Feeder], categories: [Category]) -> Text {
+pub fn format(main_feeders: [Feeder], categories: [Category], unit: Unit) -> Text {
   var rows = List<Cells>()
-  for feeder in main_feeders { add_feeder(edit rows, feeder, main_source, categories) }
+  for feeder in main_feeders { add_feeder(edit rows, feeder, main_source, categories, unit) }
   unicode.format_table(rows, [:left, :left, :right, :right, :right, :right])
 }
 
-fn add_feeder(edit rows: List<Cells>, feeder: Feeder, source: Str, categories: [Category]) {
+fn add_feeder(
+  edit rows: List<Cells>,
+  feeder: Feeder,
+  source: Str,
+  categories: [Category],
+  unit: Unit,
+) {
   if not rows.is_empty() { rows.push([]) }
-  rows.push(cells("Feeder to {feeder.panel}, from {source}", "VA", phase => phase.letter, "Total"))
+  heading = "Feeder to {feeder.panel}, from {source}"
+  rows.push(cells(heading, unit.symbol, phase => phase.letter, "Total"))
   for row in feeder.rows {
-    add_loads(edit rows, categories[row.category].name, row.raw, row.reduced)
+    add_loads(edit rows, categories[row.category].name, row.raw, row.reduced, unit)
   }
 
-  add_loads(edit rows, "ALL LOADS", feeder.raw(), feeder.reduced())
+  add_loads(edit rows, "ALL LOADS", feeder.raw(), feeder.reduced(), unit)
 
-  for subfeeder in feeder.subfeeders { add_feeder(edit rows, subfeeder, feeder.panel, categories) }
+  for subfeeder in feeder.subfeeders {
+    add_feeder(edit rows, subfeeder, feeder.panel, categories, unit)
+  }
 }
 
-fn add_loads(edit rows: List<Cells>, label: Str, raw: PerPhase, reduced: PerPhase) {
-  rows.push(figures("  {label}", "raw", raw))
-  rows.push(figures("", "reduced", reduced))
+fn add_loads(edit rows: List<Cells>, label: Str, raw: PerPhase, reduced: PerPhase, unit: Unit) {
+  rows.push(figures("  {label}", "raw", raw, unit))
+  rows.push(figures("", "reduced", reduced, unit))
 }
 
-fn figures(label: Str, kind: Str, load: PerPhase) -> Cells {
-  cells(label, kind, phase => load.on(phase).with_commas(), load.total().with_commas())
+fn figures(label: Str, kind: Str, load: PerPhase, unit: Unit) -> Cells {
+  match unit {
+    :va => cells(label, kind, phase => load.on(phase).with_commas(), load.total().with_commas())
+    :kva => {
+      tenths = kva.to_tenths(load)
+      cells(
+        label,
+        kind,
+        phase => with_one_decimal(tenths.on(phase)),
+        with_one_decimal(tenths.total()),
+      )
+    }
+  }
 }
 
 fn cells(label: Str, kind: Str, on_phase: fn(Phase) -> Text, total: Str) -> Cells {
@@ -56,10 +83,10 @@ fn add_entry(edit rows: List<Cells>, entry: Entry, source: Str) {
     entry.panel,
     source,
     "{entry.voltages.between_phases.with_commas()}/{entry.voltages.to_neutral.with_commas()}",
-    in_amperes(entry.tenths.a),
-    in_amperes(entry.tenths.b),
-    in_amperes(entry.tenths.c),
-    in_amperes(entry.needs),
+    with_one_decimal(entry.tenths.a),
+    with_one_decimal(entry.tenths.b),
+    with_one_decimal(entry.tenths.c),
+    with_one_decimal(entry.needs),
     entry.rating.amperes?.with_commas() else "-",
     entry.rating.status.label,
   ])
@@ -67,4 +94,4 @@ fn add_entry(edit rows: List<Cells>, entry: Entry, source: Str) {
   for subfeeder in entry.subfeeders { add_entry(edit rows, subfeeder, entry.panel) }
 }
 
-fn in_amperes(tenths: Size) -> Text { "{(tenths / 10).with_commas()}.{tenths % 10}" }
+fn with_one_decimal(tenths: Size) -> Text { "{(tenths / 10).with_commas()}.{tenths % 10}" }
