@@ -4,6 +4,7 @@ import big { Integer }
 import unicode
 import ./formula_model { Formula }
 import ./interpreter
+import ./report { Unit }
 import ./source
 
 const panel_count = 6
@@ -169,11 +170,28 @@ fn split(whole: Int, weights: [Int]) -> List<Int> {
   shares
 }
 
-fn figures(per_phase: [Int]) -> Text { (per_phase + [per_phase.sum()]).map(n => "{n}").join(" ") }
+// Rounds every figure up to a tenth of a kVA. Then, until the phases add up, it takes a tenth from
+// the last of those that gained the most.
+fn figures_in_kva(per_phase: [Int]) -> Text {
+  total = (per_phase.sum() + 99) / 100
+  var tenths = per_phase.map(load => (load + 99) / 100)
+  while tenths.sum() > total {
+    gains = List.filled_by(3, at => 100 * tenths[at] - per_phase[at])
+    tenths[[2, 1, 0].filter(at => gains.all(other => other <= gains[at]))[0]] -= 1
+  }
 
-fn Plan.expected_lines(self, panel: Int) -> List<Text> {
+  (tenths + [total]).map(n => "{n / 10}.{n % 10}").join(" ")
+}
+
+fn figures(per_phase: [Int], unit: Unit) -> Text {
+  if unit == :kva { return figures_in_kva(per_phase) }
+  (per_phase + [per_phase.sum()]).map(n => "{n}").join(" ")
+}
+
+fn Plan.expected_lines(self, panel: Int, unit: Unit) -> List<Text> {
   source = if @parent(panel) is some(parent) { "P{parent}" } else { "the supply" }
-  var lines: List<Text> = ["Feeder to P{panel} from {source} VA A B C Total"]
+  symbol = if unit == :kva { "kVA" } else { "VA" }
+  var lines: List<Text> = ["Feeder to P{panel} from {source} {symbol} A B C Total"]
   var all_raw = [0; 3], all_reduced = [0; 3]
   for number, factor in @factors {
     below = @loads.filter(load => load.category == number and @is_within(load.panel, panel))
@@ -187,15 +205,15 @@ fn Plan.expected_lines(self, panel: Int) -> List<Text> {
 
     raw = split(total, sixths)
     reduced = split(reduce(factor, total), raw)
-    lines.append(["c{number} raw {figures(raw)}", "reduced {figures(reduced)}"])
+    lines.append(["c{number} raw {figures(raw, unit)}", "reduced {figures(reduced, unit)}"])
     for phase in 0..3 {
       all_raw[phase] += raw[phase]
       all_reduced[phase] += reduced[phase]
     }
   }
 
-  lines.append(["ALL LOADS raw {figures(all_raw)}", "reduced {figures(all_reduced)}"])
-  lines + @children(panel).flat_map(child => @expected_lines(child))
+  lines.append(["ALL LOADS raw {figures(all_raw, unit)}", "reduced {figures(all_reduced, unit)}"])
+  lines + @children(panel).flat_map(child => @expected_lines(child, unit))
 }
 
 // Leaves out the layout: blank lines, padding and commas.
@@ -204,17 +222,19 @@ fn plain_lines(report: Str) -> List<Text> {
   plain.lines().filter(line => not line.is_blank()).map(line => line.words().list().join(" "))
 }
 
-fn Plan.expected_report(self) -> List<Text> {
-  @children(none).flat_map(panel => @expected_lines(panel))
+fn Plan.expected_report(self, unit: Unit) -> List<Text> {
+  @children(none).flat_map(panel => @expected_lines(panel, unit))
 }
 
 test "the report matches the model, with small whole numbers" (generated: Plan) {
   plan = generated.simplified()
-  expect plain_lines(interpreter.interpret(plan.source())) == plan.expected_report()
+  unit = each(Unit.all)
+  expect plain_lines(interpreter.interpret(plan.source(), unit)) == plan.expected_report(unit)
 }
 
 test "the report matches the model, with formulas and large sizes" (plan: Plan) {
-  expect plain_lines(interpreter.interpret(plan.source())) == plan.expected_report()
+  unit = each(Unit.all)
+  expect plain_lines(interpreter.interpret(plan.source(), unit)) == plan.expected_report(unit)
 }
 
 type LowerVolts = Int where 1 <= it <= 50_000

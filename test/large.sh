@@ -8,6 +8,12 @@ expect_totals() {
   [ "$found" = " ALL LOADS raw $1 reduced $2" ] || { echo "wrong totals: $found"; exit 1; }
 }
 
+# The same, for a description's report in kVA.
+expect_kva_totals() {
+  "$PROGRAM" --kva "$1" > out
+  expect_totals "$2" "$3"
+}
+
 # Runs a description with more statements and --amps. Checks the exit code and the first feeder.
 expect_schedule() {
   code=0
@@ -29,6 +35,7 @@ awk 'BEGIN {
 "$PROGRAM" wide > out
 expect_totals '30000000 30000000 0 60000000' '15002500 15002500 0 30005000'
 test "$(grep -c '^Feeder' out)" = 20001
+expect_kva_totals wide '30000.0 30000.0 0.0 60000.0' '15002.5 15002.5 0.0 30005.0'
 expect_schedule wide 'supply Main at 208/120 V\nbreakers 15 100000 A' \
   '4: Main the supply 208/120 144254.9 144254.9 0.0 144254.9 100000 TOO SMALL'
 test "$(grep -c ' 15  chosen$' out)" = 20000
@@ -41,6 +48,7 @@ awk 'BEGIN {
 }' > deep
 "$PROGRAM" deep > out
 expect_totals '0 0 1000000000000 1000000000000' '0 0 100000000000000 100000000000000'
+expect_kva_totals deep '0.0 0.0 1000000000.0 1000000000.0' '0.0 0.0 100000000000.0 100000000000.0'
 expect_schedule deep 'supply P0 at 2/1 V' \
   '0: P0 the supply 2/1 0.0 0.0 100000000000000.0 100000000000000.0 - unrated'
 
