@@ -1,13 +1,30 @@
 // Rounds a row of the report to tenths of a kVA.
-import ./phases { PerPhase }
+import ./phases { PerPhase, Phase }
 
 const tenth = 100  // in volt-amperes
+
+// Whether so many tenths of a kVA are the least that cover a load in VA.
+spec fn is_rounded_up(tenths: Int, load: Int) -> Bool { load <= 100 * tenths < load + 100 }
+
+// Whether the phases can all be rounded up, and still add up to the rounded total.
+spec fn can_round_all_up(load: PerPhase) -> Bool {
+  tenths = (load.a + 99) / 100 + (load.b + 99) / 100 + (load.c + 99) / 100
+  is_rounded_up(tenths, load.a + load.b + load.c)
+}
 
 // The total is rounded up. So is each phase, as far as the phases still add up to that total: those
 // with the most above a whole tenth go first, and a tie goes to the earlier phase.
 //
 // This isn't `phases.share`, which could move a figure that's already a whole number of tenths.
 pub fn to_tenths(load: PerPhase) -> PerPhase {
+  claim is_rounded_up(result.a + result.b + result.c, load.a + load.b + load.c)
+  claim if can_round_all_up(load) {
+    every phase: Phase { is_rounded_up(result.on(phase), load.on(phase)) }
+  }
+
+  // No phase is shown more than 66 VA short, or a whole tenth over.
+  claim every phase: Phase { -66 <= 100 * result.on(phase) - load.on(phase) < 100 }
+
   (a, b, c) = (load.a % tenth, load.b % tenth, load.c % tenth)
   raised_count = (a + b + c).ceil_div(tenth)
 
@@ -20,4 +37,10 @@ pub fn to_tenths(load: PerPhase) -> PerPhase {
     b: load.b / tenth + Int(before_b < raised_count),
     c: load.c / tenth + Int(before_c < raised_count),
   }
+}
+
+// Totals keep their order in kVA, so a feeder still covers the feeders that it supplies.
+pub proof fn a_larger_total_never_shows_less(larger: PerPhase, smaller: PerPhase) {
+  require larger.total() >= smaller.total()
+  claim to_tenths(larger).total() >= to_tenths(smaller).total()
 }
