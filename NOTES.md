@@ -28,10 +28,7 @@
 ## Other rules
 - Main panels are reported in the order that they're defined, each followed by the panels below it
   in the order that they're fed. Categories come in the order that they're defined.
-- With `--kva`, each row comes from its own figures in VA, and each figure is rounded up to 0.1 kVA.
-  But if the phases would then add up to more than the Total, the one or two with the least above a
-  whole tenth are rounded down, C before B in a tie.
-- `--kva` with `--amps` is a wrong option, and is refused before any input is read.
+- `--kva` with `--amps` is refused before any input is read.
 - Only one mistake is reported. A mistake within a statement, a second `breakers` or a second
   `rating` is found before an undefined or repeated name of a panel or a category, and that before a
   cycle or a second feeder. When there's no other mistake, the first `supply` for a panel that's

@@ -1,8 +1,9 @@
 # panelload
 
 Describe a building's panels, loads and demand factors in a small language, and `panelload` prints
-the raw and the reduced load on each phase of every feeder. With `--amps` it prints a
-[schedule](#the-feeder-schedule) of their currents and breaker sizes instead.
+the raw and the reduced load on each phase of every feeder, in VA, or [in kVA](#the-report-in-kva)
+with `--kva`. With `--amps` it prints a [schedule](#the-feeder-schedule) of their currents and
+breaker sizes instead.
 
     stet build
     tmp/main examples/flats.panels
@@ -131,6 +132,32 @@ the next feeder, but it's done in each category, and so adds up in `ALL LOADS`.
 A reduction applies to all of a category's phases alike, so one phase can show less on a feeder than
 on a feeder below it, as lighting on A does in the example.
 
+## The report in kVA
+
+`--kva` prints the same report in kVA to one decimal, to copy onto a drawing:
+
+```
+$ tmp/main --kva examples/flats.panels
+Feeder to Main, from the supply  kVA        A    B    C  Total
+  lighting                       raw      6.0  2.0  2.0   10.0
+                                 reduced  3.3  1.1  1.1    5.5
+  motors                         raw      2.4  2.4  2.4    7.2
+                                 reduced  3.0  3.0  3.0    9.0
+  ALL LOADS                      raw      8.4  4.4  4.4   17.2
+                                 reduced  6.3  4.1  4.1   14.5
+…
+```
+
+Everything is still worked out in VA, and each row is converted from its own figures. So `ALL LOADS`
+can differ from the sum of the rounded rows above it.
+
+A figure between two tenths is rounded up, so 1,201 VA is `1.3`. The exception is a row whose phases
+would then add up to more than its Total. There the one or two phases with the least above a whole
+tenth are rounded down, C before B before A in a tie. So 1,000 VA on three phases shows as 0.4, 0.3
+and 0.3, and **a phase can show up to 66 VA less than its load**. A Total is never rounded down.
+
+The schedule has no VA in it, so `--kva` with `--amps` is a wrong option.
+
 ## The feeder schedule
 
 ```
@@ -205,7 +232,7 @@ Proved, from the statements to the tree of panels:
   supplied, or else a main panel has none. It names a line with that fault. Otherwise each main
   panel gets the voltages that were written for it.
 
-Proved, from the tree to the figures:
+Proved, from the tree to the figures in VA:
 
 - Every feeder has a row for each category with more than 0 VA below it. The raw figures add up to
   those loads, and each is less than 1 VA from its phase's exact load.
@@ -217,6 +244,13 @@ Proved, from the tree to the figures:
   one category.
 - If a category's reduced whole is no more than its raw one, neither is its figure for any phase.
   That isn't so of `ALL LOADS`, where a category that counts above 100% can raise one phase.
+
+Proved, from a row's figures in VA to those in kVA:
+
+- The phases add up to the Total, which is the total in VA rounded up to 0.1 kVA. So it's never less
+  than in VA, and a larger total never shows as less than a smaller one.
+- Each phase is rounded up too, in every row that adds up that way. In any row, a phase is at most
+  66 VA below its figure in VA, and less than 0.1 kVA above it.
 
 Proved, from the tree and its voltages to the schedule's figures:
 
@@ -243,7 +277,8 @@ Only tested:
 - That the supplies are checked last, and for the report only if there are any.
 - That a schedule with no rating that's too small exits with 0.
 - Working out formulas, and rounding a size or a percentage up.
-- Which phases get the VA that are left over in sharing.
+- Which phases get the VA that are left over in sharing, and which are rounded down in kVA.
+- That `--kva` converts every row, that nothing else does, and that it's refused with `--amps`.
 - Which of a cycle's feeds is named, and the wording of most messages.
 - That panels more than 1,000 deep are refused.
 - Passing the tree, its figures or a mistake from one stage to the next, and printing them.
