@@ -213,7 +213,8 @@ rating that's too small.
 ## What's proved, and what's tested
 
 The proofs begin at the statements that the parser has read, with their lines, panels, sizes and
-percentages. They end at each feeder's figures, before those are laid out as text.
+percentages. They end at each feeder's figures, before those are laid out as text. Each stage below
+is proved by itself. Passing its result or its mistake on to the next is only tested.
 
 Proved, from the statements to the tree of panels:
 
@@ -224,13 +225,12 @@ Proved, from the statements to the tree of panels:
 - In each category, the raw loads below the main panels add up to all the loads that were written.
 - An undefined category, a panel that contains itself, and a second feeder to a panel each stop the
   run.
-- Supplies aside, the statements are only refused if they have one of those faults, an undefined or
-  repeated name or no panels, or go past the limit on the total load or on depth. The line that's
-  named is that of a statement with the fault: for an undefined category, a load that uses it, and
-  for a panel that contains itself, a feed in the cycle. With no panels, it's line 1.
-- The check of the supplies fails just when one is for a panel that's undefined, fed or already
-  supplied, or else a main panel has none. It names a line with that fault. Otherwise each main
-  panel gets the voltages that were written for it.
+- Supplies aside, the only other reasons for refusing the statements are an undefined or repeated
+  name, no panels, too large a total load, and panels that are nested too deep.
+- The supplies are refused just when a main panel has none, or one is for a panel that's undefined,
+  fed or already supplied. Otherwise each main panel gets the voltages that were written for it.
+- A refusal names a line that has the fault: for an undefined category, a load that uses it, and for
+  a panel that contains itself, a feed in the cycle. With no panels, it's line 1.
 
 Proved, from the tree to the figures in VA:
 
@@ -241,9 +241,9 @@ Proved, from the tree to the figures in VA:
   as they're printed.
 - `ALL LOADS` is the sum of the rows, on each phase.
 - No feeder's reduced total is less than that of a feeder that it supplies, in `ALL LOADS` or in any
-  one category.
-- If a category's reduced whole is no more than its raw one, neither is its figure for any phase.
-  That isn't so of `ALL LOADS`, where a category that counts above 100% can raise one phase.
+  one category. A single phase can be less.
+- If a category's factor doesn't raise its total, it raises none of its phases. That isn't so of
+  `ALL LOADS`, where a category that counts above 100% can raise one phase.
 
 Proved, from a row's figures in VA to those in kVA:
 
@@ -252,13 +252,17 @@ Proved, from a row's figures in VA to those in kVA:
 - Each phase is rounded up too, in every row that adds up that way. In any row, a phase is at most
   66 VA below its figure in VA, and less than 0.1 kVA above it.
 
+The rules above that compare one row's phases with another's hold only in VA. In kVA, a phase can
+show 0.1 less in `ALL LOADS` than in one of its categories, or 0.1 more reduced than raw.
+
 Proved, from the tree and its voltages to the schedule's figures:
 
 - Each current comes from the combined raw loads below its feeder, at its main panel's voltages.
   It's reduced once in each category, added exactly, and rounded up to the next 0.1 A.
 - Needs, Rating and Status are as described above, for every feeder.
-- No feeder needs less than its exact current on any phase, or than a feeder at any depth below it.
-- The status is `TOO SMALL` just where the rating is below Needs. If any rating is, the command
+- No feeder needs less than its exact reduced current on any phase, or than a feeder at any depth
+  below it.
+- The status is `TOO SMALL` just where the rating is below Needs. A schedule with such a rating
   never exits with 0.
 
 It's also proved that once a mistake has been passed up to the command, no report or schedule is
@@ -281,7 +285,7 @@ Only tested:
 - That `--kva` converts every row, that nothing else does, and that it's refused with `--amps`.
 - Which of a cycle's feeds is named, and the wording of most messages.
 - That panels more than 1,000 deep are refused.
-- Passing the tree, its figures or a mistake from one stage to the next, and printing them.
+- That `--amps` chooses the schedule, and printing the figures or a mistake.
 
 The tests compare generated formulas, and the whole report and schedule on generated buildings, with
 separate, plain models. They also compare both examples' reports, and the office's schedule, in
