@@ -40,3 +40,37 @@ Each of these is what README.md or NOTES.md says, but could hurt a user.
 Also seen, and already settled by the owner in the ticket for `--amps`: a phase can show less than
 on a feeder below it, a forgotten `feed` isn't noticed in a file with no `supply`, and a name can
 imitate the report's own words.
+
+## 2027-01-06, second review, at 03d9278
+
+**No bug found.** The first review's two questions are still open.
+
+### What was tried
+- Whether text is read rightly, and whether a mistake names the right line. 60,000 descriptions went
+  through the program, and through a separate reader and calculator in exact fractions. Most were
+  changed by a character, a word or a line. They had keywords and symbols as names, random formulas
+  with negative parts, huge loads and extreme voltages. The 23,229 that were accepted matched in
+  every figure and exit code, in VA, kVA or `--amps`. The other 36,771 each named a line at fault.
+- The limits on depth, parentheses, power, percentage and volts, all at once, on a 1 MB stack.
+- Sizes that multiply: 20,000 panels with a category each, and 10,000 panels with 100,000 breakers.
+  Also a formula of 500,000 terms, and a million nested panels. None took over 2 s.
+- Input from a terminal, one that hangs up, slow and non-blocking pipes, a limit on file size, and
+  signals while reading or writing. A report that was cut short never exited with 0.
+- Names with wide letters, joiners, emoji, invisible characters and right-to-left letters.
+
+### For the owner to decide
+1. **Hebrew or Arabic names can make a line of the schedule show its phases backwards.** Take a
+   panel `מטבח`, fed from `ראשי`, with 10, 20 and 30 A on A, B and C. The program prints the figures
+   in the right order. But a viewer that follows Unicode's rules for right-to-left text reverses the
+   columns from `Feeder to` to `Needs`, under a heading that stays as it is. Laid out by FriBidi,
+   the line reads `30.0  30.0  20.0  10.0  400/230`, and then the names. The same building's report
+   kept its figures in order. Should such names be supported in the schedule?
+2. **A percentage such as two thirds can fail a rating that's exactly enough.** README.md says that
+   a percentage is rounded up to 0.0001%, and the later roundings enlarge that. In a category at
+   `2 / 3 * 100%`, as in the office example, 3,600 VA on A at 208/120 V is exactly 20 A. It shows as
+   20.1, so `rating 20 A` is `TOO SMALL`. Likewise 3 kVA is reduced to 2.1 with `--kva`. This errs
+   only on the safe side. Should percentages be kept exact?
+3. **A three-phase current can be slightly below the usual hand figure.** The ticket's formula uses
+   the lower voltage. So 66 kVA on three phases at 380/220 V shows 100.0 A and gets a 100 A breaker,
+   where 66,000 ÷ (√3 × 380) is 100.3 A. The gap is at most 2%, at the lowest ratio of voltages
+   that's allowed. Should README.md list it among the schedule's limits?
