@@ -462,3 +462,41 @@ test "--help describes --kva" with scenarios {
     expect run_command("--help").stdout.contains("--kva   print the loads in kVA to one decimal")
   })
 }
+
+test "a point that may separate thousands of VA stops the run" with scenarios {
+  input = """
+    supply Main at 400/230 V
+    category heat at 100%
+    panel Main \{
+      rating 16 A
+      load heat 7.500 VA on A
+    }
+    """
+  options = each("--amps", "", "--kva")
+  with_tool(() => {
+    expect run_command(options, input: input) == CommandResult {
+      exit_code: 1,
+      stderr: "<stdin>:5: '7.500 VA' could mean two things: write 7500 VA if the point separates "
+        + "thousands, or 7.5000 VA if it's a decimal point\n  5 | load heat 7.500 VA on A\n",
+    }
+  })
+}
+
+test "any other point is a decimal point" with scenarios {
+  input = """
+    category general at 100%
+    panel Main \{
+      load general 1.500 kVA on A  # not 1.500 VA
+      load general 1000 * 10.7640 VA on B
+      load general 1.732 * 1000 * 1.50 VA on C
+    }
+    """
+  report = """
+    Feeder to Main, from the supply  VA           A       B      C   Total
+      general                        raw      1,500  10,764  2,598  14,862
+                                     reduced  1,500  10,764  2,598  14,862
+      ALL LOADS                      raw      1,500  10,764  2,598  14,862
+                                     reduced  1,500  10,764  2,598  14,862
+    """
+  expect_report("", input, report)
+}
