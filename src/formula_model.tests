@@ -297,3 +297,30 @@ test "a number with a separator in it has the value that was meant, or is refuse
     expect refusal_of(spelling) != "none" or parser.parse(spelling) == meant
   }
 }
+
+// Each place where a power can be written. `@` stands for it.
+const places_for_a_power: List<Text> = [
+  "panel P \{ load c @ on A }",
+  "panel P \{ load c 2 * max(1 VA, (@)) on A }",
+  "let k = @\npanel P \{ load c k on A }",
+  "category c \{\nfirst @ at 1%\nrest at 2%\n}",
+  "category c \{\nfirst 1 VA at 1%\nnext @ at 2%\nrest at 3%\n}",
+  "category c \{\nup to @ at 1%\nrest at 2%\n}",
+  "category c at @ / 1 MVA * 1%",
+]
+
+type Thousands = Int where 1 <= it <= 999
+type Group = Int where 0 <= it <= 999
+
+test "VA with their thousands set apart in any way have the value that was meant, or are refused" (
+  leading: Thousands,
+  groups: [Group; 2],
+) {
+  digits: List<Text> = ["{leading}"] + groups[..each(1, 2)].map(group => group.zero_pad(3))
+  (place, unit) = (each(places_for_a_power), each(" VA", "VA"))
+  meant = parser.parse(place.replace("@", digits.join("") + unit))
+  for separator in [".", ",", " ", "'", "_", "\u{202f}"] {
+    spelling = place.replace("@", digits.join(separator) + unit)
+    expect refusal_of(spelling) != "none" or parser.parse(spelling) == meant
+  }
+}
