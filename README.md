@@ -101,7 +101,9 @@ are worked out exactly. Then a load's size is rounded up to a whole VA, and a pe
 next 0.0001%. A tier's size has to be a whole number of VA.
 
 Write numbers as `3000` and `0.8`. A comma between two digits is refused, so `max(2, 3)` needs its
-space.
+space. A number in `VA` with exactly three digits after its point is refused too: for `7.500 VA`,
+write `7500 VA`, or else `7.5 VA` or `7.5000 VA`. **Otherwise a point is always a decimal point,**
+so `7.500 kVA` is 7,500 VA, and `1.500 * 30 VA` is 45 VA.
 
 Volts and amperes are whole numbers from 1 to 100,000, and never formulas. A supply's higher voltage
 is between phases, and its lower is to neutral. Either may come first, and the higher has to be from

@@ -115,6 +115,7 @@ fn read_literal(edit reader: Reader) -> Amount {
 
   for unit in Unit.all {
     if reader.eat_keyword(unit.symbol) {
+      if unit is :single { refuse_doubtful_point(reader, numeral) }
       return Amount { kind: :power, value: value.times(Fraction.whole(unit.volt_amperes)) }
     }
   }
@@ -125,4 +126,14 @@ fn read_literal(edit reader: Reader) -> Amount {
   }
 
   Amount { kind: :number, value }
+}
+
+// Many people write 7500 as 7.500, and reading that as 7.5 VA would leave a cable too small.
+fn refuse_doubtful_point(reader: Reader, numeral: Str) {
+  if numeral.cut('.') is (units, some(decimals)) and decimals.size == 3 {
+    fail reader.mistake(
+      "'{numeral} VA' could mean two things: write {units}{decimals} VA if the point separates "
+        + "thousands, or {numeral}0 VA if it's a decimal point"
+    )
+  }
 }

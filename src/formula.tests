@@ -68,6 +68,19 @@ test "a comma is only refused between two digits" {
   expect value_of("max(2 VA,3 VA)") == exactly(:power, "3")
 }
 
+test "three digits after a point are refused just before VA, with two spellings that work" {
+  expect problem_with(each("1.234 VA", "1.234VA", "0 * min(1.234 VA, 1 VA)"))
+    == "'1.234 VA' could mean two things: write 1234 VA if the point separates thousands, "
+      + "or 1.2340 VA if it's a decimal point"
+  expect value_of(each("1234 VA", "1.234 kVA", "0.001234 MVA")) == exactly(:power, "1234")
+  expect value_of(each("1.2340 VA", "1.234 * 1 VA")) == exactly(:power, "1.234")
+}
+
+test "the digits before such a point make no difference" {
+  numeral = each(".500", "0.500", "12345.000")
+  expect problem_with("{numeral} VA").starts_with("'{numeral} VA' could mean two things")
+}
+
 test "a malformed formula is refused" {
   expect problem_with("1 VA / (2 - 2)") == "can't divide by zero"
   expect problem_with("3 kW") == "'kW' isn't a unit: use VA, kVA or MVA"

@@ -121,11 +121,14 @@ fn Literal.write(self, kind: Kind) -> Written {
   scale = 10.pow(@places)
   decimals = if @places == 0 { "" } else { ".{(@digits % scale).zero_pad(@places)}" }
   numeral = "{@digits / scale}{decimals}"
+
+  // Just three decimals are a mistake in VA, so they get a fourth.
+  padding = if @places == 3 and @unit.volt_amperes == 1 { "0" } else { "" }
   match kind {
     :number => Written { text: numeral, value: ratio(@digits, scale) }
     :percentage => Written { text: "{numeral}%", value: ratio(@digits, scale * 100) }
     :power => Written {
-      text: numeral + @unit.suffix,
+      text: "{numeral}{padding}{@unit.suffix}",
       value: ratio(@digits * @unit.volt_amperes, scale),
     }
   }
