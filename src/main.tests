@@ -500,3 +500,38 @@ test "any other point is a decimal point" with scenarios {
     """
   expect_report("", input, report)
 }
+
+test "ALL LOADS in kVA is the sum of the figures above it" with scenarios {
+  input = """
+    category lighting at 100%
+    category outlets at 100%
+    category motors at 125%
+    panel Main \{
+      load motors 1000 VA on A B C
+      panel Floor \{
+        load lighting 4725 VA on A
+        load outlets 7050 VA on B
+      }
+    }
+    """
+  report = """
+    Feeder to Main, from the supply  kVA        A    B    C  Total
+      lighting                       raw      4.8  0.0  0.0    4.8
+                                     reduced  4.8  0.0  0.0    4.8
+      outlets                        raw      0.0  7.1  0.0    7.1
+                                     reduced  0.0  7.1  0.0    7.1
+      motors                         raw      0.4  0.3  0.3    1.0
+                                     reduced  0.5  0.4  0.4    1.3
+      ALL LOADS                      raw      5.2  7.4  0.3   12.9
+                                     reduced  5.3  7.5  0.4   13.2
+
+    Feeder to Floor, from Main       kVA        A    B    C  Total
+      lighting                       raw      4.8  0.0  0.0    4.8
+                                     reduced  4.8  0.0  0.0    4.8
+      outlets                        raw      0.0  7.1  0.0    7.1
+                                     reduced  0.0  7.1  0.0    7.1
+      ALL LOADS                      raw      4.8  7.1  0.0   11.9
+                                     reduced  4.8  7.1  0.0   11.9
+    """
+  expect_report("--kva", input, report)
+}
