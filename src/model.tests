@@ -237,6 +237,31 @@ test "the report matches the model, with formulas and large sizes" (plan: Plan) 
   expect plain_lines(interpreter.interpret(plan.source(), unit)) == plan.expected_report(unit)
 }
 
+// The figures that end a line of the report, in VA or in tenths of a kVA: A, B, C and Total.
+fn printed_figures(line: Str) -> List<Int> {
+  words = line.replace(".", "").words().map(word => Text(word))
+  words.last_items(4).map(word => word.to_int() else panic("that's a figure"))
+}
+
+// This reads only what's printed, as someone who checks a drawing would.
+test "every row adds up to its Total, and every column to ALL LOADS" (generated: Plan) {
+  plan = each(generated.simplified(), generated)
+  lines = plain_lines(interpreter.interpret(plan.source(), each(Unit.all)))
+  for feeder in lines.split_where(line => line.starts_with("Feeder to ")) {
+    if feeder.is_empty() { continue }
+
+    for kind in ["raw", "reduced"] {
+      rows = feeder.filter(line => line.contains(kind)).map(line => printed_figures(line))
+      for row in rows { expect row[..3].sum() == row[3] }
+
+      (categories, all_loads) = (rows[..rows.size - 1], rows[rows.size - 1])
+      for column in 0..4 {
+        expect categories.sum(row => row[column]) == all_loads[column]
+      }
+    }
+  }
+}
+
 type LowerVolts = Int where 1 <= it <= 50_000
 type PlanAmperes = Int where 1 <= it <= 100_000
 
