@@ -1,11 +1,7 @@
 # Notes
 
 ## Open questions about the spec
-- **With `--kva`, may a phase be rounded down so that its row adds up?** The ticket rounds every
-  figure up, but the spec and rule 4 say that the phases add up to the whole. Both can't hold for
-  1,000 VA on three phases, which would be 0.4, 0.4 and 0.4 with a Total of 1.0. Rule 4 is kept, so
-  that row is 0.4, 0.3 and 0.3, and a phase can show up to 66 VA less than it does in VA. Raising
-  the Total to 1.2 instead could show a feeder with less than one that it supplies, against rule 5.
+None.
 
 ## Rules that must always hold
 1. A feeder's raw load is every load below it, each counted once, on the phases that it's wired to.
@@ -24,6 +20,7 @@
 10. No figure under Total is less in kVA than it is in VA.
 11. `--kva` changes only how the report's figures are shown. Without it, the report is in whole VA,
     and it never affects the schedule.
+12. In kVA, every row adds up to its Total, and every column to `ALL LOADS`.
 
 ## Other rules
 - Main panels are reported in the order that they're defined, each followed by the panels below it

@@ -150,13 +150,23 @@ Feeder to Main, from the supply  kVA        A    B    C  Total
 …
 ```
 
-Everything is still worked out in VA, and each row is converted from its own figures. So `ALL LOADS`
-can differ from the sum of the rounded rows above it.
+Everything is still worked out in VA, and then each category's rows are converted.
 
 A figure between two tenths is rounded up, so 1,201 VA is `1.3`. The exception is a row whose phases
 would then add up to more than its Total. There the one or two phases with the least above a whole
 tenth are rounded down, C before B before A in a tie. So 1,000 VA on three phases shows as 0.4, 0.3
 and 0.3, and **a phase can show up to 66 VA less than its load**. A Total is never rounded down.
+
+Every figure of `ALL LOADS` is the sum of the figures printed above it, so each column adds up. The
+categories' roundings add up too. **For each category** on the feeder, `ALL LOADS` can be this far
+from its figure in VA:
+
+| Figure | Below | Above |
+|-|-|-|
+| Total | never | 99 VA |
+| A phase | 66 VA | 99 VA |
+
+So with ten categories, a phase can show 660 VA less than it does in VA, and a Total 990 VA more.
 
 The schedule has no VA in it, so `--kva` with `--amps` is a wrong option.
 
@@ -255,7 +265,7 @@ Proved, from a row's figures in VA to those in kVA:
   66 VA below its figure in VA, and less than 0.1 kVA above it.
 
 The rules above that compare one row's phases with another's hold only in VA. In kVA, a phase can
-show 0.1 less in `ALL LOADS` than in one of its categories, or 0.1 more reduced than raw.
+show 0.1 more reduced than raw.
 
 Proved, from the tree and its voltages to the schedule's figures:
 

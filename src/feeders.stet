@@ -8,7 +8,8 @@ import ./phases { PerPhase, Phase, is_fair_split }
 
 part proofs/feeders
 
-// One category's load on a feeder, in whole volt-amperes. `category` is as in a Load.
+// One category's load on a feeder, in whole volt-amperes, or after `kva.convert` in tenths of a
+// kVA. `category` is as in a Load.
 pub data Row { category: Size, raw: PerPhase, reduced: PerPhase }
 
 // The cable that supplies a panel. It has a row for each category that has any load below it.

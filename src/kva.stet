@@ -1,4 +1,5 @@
-// Rounds a row of the report to tenths of a kVA.
+// Rounds the report's figures to tenths of a kVA.
+import ./feeders { Feeder, Row }
 import ./phases { PerPhase, Phase }
 
 const tenth = 100  // in volt-amperes
@@ -12,11 +13,25 @@ spec fn can_round_all_up(load: PerPhase) -> Bool {
   is_rounded_up(tenths, load.a + load.b + load.c)
 }
 
+// The same feeder, with its figures in tenths of a kVA. Only the categories' rows are rounded, so
+// ALL LOADS is the sum of the figures that are printed.
+pub fn convert(feeder: Feeder) -> Feeder {
+  Feeder {
+    panel: feeder.panel,
+    rows: feeder.rows.map(row => convert_row(row)),
+    subfeeders: feeder.subfeeders.map(subfeeder => convert(subfeeder)),
+  }
+}
+
+fn convert_row(row: Row) -> Row {
+  Row { ..row, raw: to_tenths(row.raw), reduced: to_tenths(row.reduced) }
+}
+
 // The total is rounded up. So is each phase, as far as the phases still add up to that total: those
 // with the most above a whole tenth go first, and a tie goes to the earlier phase.
 //
 // This isn't `phases.share`, which could move a figure that's already a whole number of tenths.
-pub fn to_tenths(load: PerPhase) -> PerPhase {
+fn to_tenths(load: PerPhase) -> PerPhase {
   claim is_rounded_up(result.a + result.b + result.c, load.a + load.b + load.c)
   claim if can_round_all_up(load) {
     every phase: Phase { is_rounded_up(result.on(phase), load.on(phase)) }

@@ -416,7 +416,7 @@ test "--kva compares no rating" with scenarios {
   expect_report("--kva", input, report)
 }
 
-test "phases in kVA add up to their total, and ALL LOADS comes from its own VA" with scenarios {
+test "phases in kVA add up to their total, in ALL LOADS too" with scenarios {
   input = """
     category heat at 100%
     category outlets at 50%
@@ -432,8 +432,8 @@ test "phases in kVA add up to their total, and ALL LOADS comes from its own VA" 
                                      reduced  0.4  0.4  0.3    1.1
       outlets                        raw      0.1  1.0  1.0    2.1
                                      reduced  0.1  0.5  0.5    1.1
-      ALL LOADS                      raw      0.4  1.4  1.3    3.1
-                                     reduced  0.4  0.9  0.8    2.1
+      ALL LOADS                      raw      0.5  1.4  1.3    3.2
+                                     reduced  0.5  0.9  0.8    2.2
     """
   expect_report("--kva", input, report)
 }

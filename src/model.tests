@@ -172,7 +172,7 @@ fn split(whole: Int, weights: [Int]) -> List<Int> {
 
 // Rounds every figure up to a tenth of a kVA. Then, until the phases add up, it takes a tenth from
 // the last of those that gained the most.
-fn figures_in_kva(per_phase: [Int]) -> Text {
+fn in_tenths(per_phase: [Int]) -> List<Int> {
   total = (per_phase.sum() + 99) / 100
   var tenths = per_phase.map(load => (load + 99) / 100)
   while tenths.sum() > total {
@@ -180,12 +180,12 @@ fn figures_in_kva(per_phase: [Int]) -> Text {
     tenths[[2, 1, 0].filter(at => gains.all(other => other <= gains[at]))[0]] -= 1
   }
 
-  (tenths + [total]).map(n => "{n / 10}.{n % 10}").join(" ")
+  tenths
 }
 
 fn figures(per_phase: [Int], unit: Unit) -> Text {
-  if unit == :kva { return figures_in_kva(per_phase) }
-  (per_phase + [per_phase.sum()]).map(n => "{n}").join(" ")
+  numbers = per_phase + [per_phase.sum()]
+  numbers.map(n => if unit == :kva { "{n / 10}.{n % 10}" } else { "{n}" }).join(" ")
 }
 
 fn Plan.expected_lines(self, panel: Int, unit: Unit) -> List<Text> {
@@ -203,8 +203,9 @@ fn Plan.expected_lines(self, panel: Int, unit: Unit) -> List<Text> {
       wired.sum(load => 6 * load.size.quantity().value / load.wires.name.size)
     })
 
-    raw = split(total, sixths)
-    reduced = split(reduce(factor, total), raw)
+    var raw = split(total, sixths)
+    var reduced = split(reduce(factor, total), raw)
+    if unit == :kva { (raw, reduced) = (in_tenths(raw), in_tenths(reduced)) }
     lines.append(["c{number} raw {figures(raw, unit)}", "reduced {figures(reduced, unit)}"])
     for phase in 0..3 {
       all_raw[phase] += raw[phase]

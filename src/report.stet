@@ -20,10 +20,17 @@ pub table Unit | symbol: Str {
 // Each feeder comes before the ones that it supplies.
 pub fn format(main_feeders: [Feeder], categories: [Category], unit: Unit) -> Text {
   var rows = List<Cells>()
-  for feeder in main_feeders { add_feeder(edit rows, feeder, main_source, categories, unit) }
+  for feeder in main_feeders {
+    match unit {
+      :va => add_feeder(edit rows, feeder, main_source, categories, unit)
+      :kva => add_feeder(edit rows, kva.convert(feeder), main_source, categories, unit)
+    }
+  }
+
   unicode.format_table(rows, [:left, :left, :right, :right, :right, :right])
 }
 
+// The feeder's figures are already in whole VA or in tenths of a kVA, as `unit` says.
 fn add_feeder(
   edit rows: List<Cells>,
   feeder: Feeder,
@@ -51,17 +58,13 @@ fn add_loads(edit rows: List<Cells>, label: Str, raw: PerPhase, reduced: PerPhas
 }
 
 fn figures(label: Str, kind: Str, load: PerPhase, unit: Unit) -> Cells {
-  match unit {
-    :va => cells(label, kind, phase => load.on(phase).with_commas(), load.total().with_commas())
-    :kva => {
-      tenths = kva.to_tenths(load)
-      cells(
-        label,
-        kind,
-        phase => with_one_decimal(tenths.on(phase)),
-        with_one_decimal(tenths.total()),
-      )
-    }
+  cells(label, kind, phase => unit.figure(load.on(phase)), unit.figure(load.total()))
+}
+
+fn Unit.figure(self, amount: Size) -> Text {
+  match self {
+    :va => amount.with_commas()
+    :kva => with_one_decimal(amount)
   }
 }
 
