@@ -535,3 +535,32 @@ test "ALL LOADS in kVA is the sum of the figures above it" with scenarios {
     """
   expect_report("--kva", input, report)
 }
+
+test "a reduction raises no phase in kVA" with scenarios {
+  input = """
+    category heat at 98%
+    panel Two \{
+      load heat 1040 VA on A
+      load heat 2050 VA on B
+    }
+    panel Three \{
+      load heat 540 VA on A
+      load heat 4060 VA on B
+      load heat 9200 VA on C
+    }
+    """
+  report = """
+    Feeder to Two, from the supply    kVA        A    B    C  Total
+      heat                            raw      1.0  2.1  0.0    3.1
+                                      reduced  1.0  2.1  0.0    3.1
+      ALL LOADS                       raw      1.0  2.1  0.0    3.1
+                                      reduced  1.0  2.1  0.0    3.1
+
+    Feeder to Three, from the supply  kVA        A    B    C  Total
+      heat                            raw      0.5  4.1  9.2   13.8
+                                      reduced  0.5  4.0  9.1   13.6
+      ALL LOADS                       raw      0.5  4.1  9.2   13.8
+                                      reduced  0.5  4.0  9.1   13.6
+    """
+  expect_report("--kva", input, report)
+}
