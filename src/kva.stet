@@ -24,7 +24,18 @@ pub fn convert(feeder: Feeder) -> Feeder {
 }
 
 fn convert_row(row: Row) -> Row {
+  require row.reduced.total() > row.raw.total() or raises_no_phase(row)
+
+  // A factor that doesn't raise the total shows no phase raised.
+  claim if row.reduced.total() <= row.raw.total() {
+    every phase: Phase { result.reduced.on(phase) <= result.raw.on(phase) }
+  }
+
   Row { ..row, raw: to_tenths(row.raw), reduced: to_tenths(row.reduced) }
+}
+
+fn raises_no_phase(row: Row) -> Bool {
+  row.reduced.a <= row.raw.a and row.reduced.b <= row.raw.b and row.reduced.c <= row.raw.c
 }
 
 // The total is rounded up. So is each phase, as far as the phases still add up to that total: those
