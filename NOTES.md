@@ -21,6 +21,7 @@ None.
 11. `--kva` changes only how the report's figures are shown. Without it, the report is in whole VA,
     and it never affects the schedule.
 12. In kVA, every row adds up to its Total, and every column to `ALL LOADS`.
+13. In kVA, a category whose factor doesn't raise its total shows no phase raised.
 
 ## Other rules
 - Main panels are reported in the order that they're defined, each followed by the panels below it

@@ -157,6 +157,12 @@ would then add up to more than its Total. There the one or two phases with the l
 tenth are rounded down, C before B before A in a tie. So 1,000 VA on three phases shows as 0.4, 0.3
 and 0.3, and **a phase can show up to 66 VA less than its load**. A Total is never rounded down.
 
+That could make a reduction seem to raise a phase. So unless a category's reduced total in VA is
+above its raw total, a reduced phase that would show more than its raw figure hands 0.1 to one that
+shows less than its raw figure. If two could take it, it goes to the one that's furthest below its
+reduced load in VA, or least above it, and to the earlier in a tie. That phase can then show up to
+165 VA more than its load.
+
 Every figure of `ALL LOADS` is the sum of the figures printed above it, so each column adds up. The
 categories' roundings add up too. **For each category** on the feeder, `ALL LOADS` can be this far
 from its figure in VA:
@@ -164,7 +170,8 @@ from its figure in VA:
 | Figure | Below | Above |
 |-|-|-|
 | Total | never | 99 VA |
-| A phase | 66 VA | 99 VA |
+| A raw phase | 66 VA | 99 VA |
+| A reduced phase | 66 VA | 165 VA |
 
 So with ten categories, a phase can show 660 VA less than it does in VA, and a Total 990 VA more.
 
@@ -263,9 +270,7 @@ Proved, from a row's figures in VA to those in kVA:
   than in VA, and a larger total never shows as less than a smaller one.
 - Each phase is rounded up too, in every row that adds up that way. In any row, a phase is at most
   66 VA below its figure in VA, and less than 0.1 kVA above it.
-
-The rules above that compare one row's phases with another's hold only in VA. In kVA, a phase can
-show 0.1 more reduced than raw.
+- If a category's factor doesn't raise its total, none of its phases shows more reduced than raw.
 
 Proved, from the tree and its voltages to the schedule's figures:
 

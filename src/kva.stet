@@ -31,7 +31,25 @@ fn convert_row(row: Row) -> Row {
     every phase: Phase { result.reduced.on(phase) <= result.raw.on(phase) }
   }
 
-  Row { ..row, raw: to_tenths(row.raw), reduced: to_tenths(row.reduced) }
+  raw = to_tenths(row.raw)
+  reduced = to_tenths(row.reduced)
+  if row.reduced.total() > row.raw.total() { return Row { ..row, raw, reduced } }
+  Row { ..row, raw, reduced: keep_within(raw, reduced, row.reduced) }
+}
+
+// A phase that's rounded down raw but up reduced hands that tenth to one that shows less than its
+// raw figure. The claim on `convert_row` shows that there's never a second tenth to hand over.
+fn keep_within(raw: PerPhase, reduced: PerPhase, reduced_load: PerPhase) -> PerPhase {
+  giver = Phase.all.first_where(phase => reduced.on(phase) > raw.on(phase)) else return reduced
+  takers = Phase.all.filter(phase => reduced.on(phase) < raw.on(phase))
+  taker = takers.min_by(phase => tenth * reduced.on(phase) - reduced_load.on(phase))
+    else panic("the reduced total is no more than the raw total")
+
+  PerPhase {
+    a: reduced.a + Int(taker == :a) - Int(giver == :a),
+    b: reduced.b + Int(taker == :b) - Int(giver == :b),
+    c: reduced.c + Int(taker == :c) - Int(giver == :c),
+  }
 }
 
 fn raises_no_phase(row: Row) -> Bool {

@@ -27,3 +27,35 @@ test "in a tie, the earlier phase is rounded up" {
   expect tenths(0, 250, 1_050) == (0, 3, 10)
   expect tenths(250, 0, 1_050) == (3, 0, 10)
 }
+
+type Figures = (Size, Size, Size)
+
+fn reduced_tenths(raw: Figures, reduced: Figures) -> Figures {
+  shown = convert_row(Row {
+    category: 0,
+    raw: PerPhase { a: raw.0, b: raw.1, c: raw.2 },
+    reduced: PerPhase { a: reduced.0, b: reduced.1, c: reduced.2 },
+  }).reduced
+
+  (shown.a, shown.b, shown.c)
+}
+
+test "a raised phase hands a tenth to the one furthest below its load, or least above it" {
+  expect reduced_tenths((540, 4_060, 9_200), (529, 3_979, 9_016)) == (5, 40, 91)
+  expect reduced_tenths((4_160, 9_360, 60), (4_080, 9_170, 59)) == (42, 92, 0)
+  expect reduced_tenths((9_360, 4_160, 60), (9_170, 4_080, 59)) == (92, 42, 0)
+}
+
+test "in a tie, the earlier phase takes the tenth" {
+  expect reduced_tenths((40, 1_060, 1_060), (38, 1_007, 1_007)) == (0, 11, 10)
+  expect reduced_tenths((1_060, 40, 1_060), (1_007, 38, 1_007)) == (11, 0, 10)
+  expect reduced_tenths((1_060, 1_060, 40), (1_007, 1_007, 38)) == (11, 10, 0)
+}
+
+test "the phase that takes the tenth can show more than a tenth above its load" {
+  expect reduced_tenths((12_035, 30, 135), (11_937, 30, 134)) == (121, 0, 1)
+}
+
+test "no tenth is handed over if the total is raised, even by less than a tenth" {
+  expect reduced_tenths((1_040, 2_040, 0), (1_041, 2_042, 0)) == (10, 21, 0)
+}

@@ -183,6 +183,22 @@ fn in_tenths(per_phase: [Int]) -> List<Int> {
   tenths
 }
 
+// Each phase that shows more than its raw figure hands a tenth to one that shows less.
+fn reduced_in_tenths(raw: [Int], reduced: [Int]) -> List<Int> {
+  limits = in_tenths(raw)
+  var tenths = in_tenths(reduced)
+  for giver in 0..3 {
+    if reduced.sum() > raw.sum() or tenths[giver] <= limits[giver] { continue }
+
+    shortfalls = List.filled_by(3, at => reduced[at] - 100 * tenths[at])
+    takers = [0, 1, 2].filter(at => tenths[at] < limits[at])
+    tenths[takers.filter(at => takers.all(other => shortfalls[other] <= shortfalls[at]))[0]] += 1
+    tenths[giver] -= 1
+  }
+
+  tenths
+}
+
 fn figures(per_phase: [Int], unit: Unit) -> Text {
   numbers = per_phase + [per_phase.sum()]
   numbers.map(n => if unit == :kva { "{n / 10}.{n % 10}" } else { "{n}" }).join(" ")
@@ -205,7 +221,10 @@ fn Plan.expected_lines(self, panel: Int, unit: Unit) -> List<Text> {
 
     var raw = split(total, sixths)
     var reduced = split(reduce(factor, total), raw)
-    if unit == :kva { (raw, reduced) = (in_tenths(raw), in_tenths(reduced)) }
+    if unit == :kva {
+      (raw, reduced) = (in_tenths(raw), reduced_in_tenths(raw, reduced))
+    }
+
     lines.append(["c{number} raw {figures(raw, unit)}", "reduced {figures(reduced, unit)}"])
     for phase in 0..3 {
       all_raw[phase] += raw[phase]
