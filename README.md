@@ -264,13 +264,18 @@ Proved, from the tree to the figures in VA:
 - If a category's factor doesn't raise its total, it raises none of its phases. That isn't so of
   `ALL LOADS`, where a category that counts above 100% can raise one phase.
 
-Proved, from a row's figures in VA to those in kVA:
+Proved, from the figures in VA to those in kVA:
 
-- The phases add up to the Total, which is the total in VA rounded up to 0.1 kVA. So it's never less
-  than in VA, and a larger total never shows as less than a smaller one.
-- Each phase is rounded up too, in every row that adds up that way. In any row, a phase is at most
-  66 VA below its figure in VA, and less than 0.1 kVA above it.
+- In each category, the phases add up to the Total, which is the total in VA rounded up to 0.1 kVA.
+  So it's never less than in VA.
+- Each of its phases is rounded up too, in every row that adds up that way, unless that would show a
+  phase raised by a reduction. A phase is at most 66 VA below its figure in VA, and at most 99 VA
+  above it, or 165 VA if it's reduced.
 - If a category's factor doesn't raise its total, none of its phases shows more reduced than raw.
+- `ALL LOADS` is the sum of the categories' figures in kVA, and is within the limits in the table
+  above.
+- No feeder's reduced Total is less than that of a feeder that it supplies, in `ALL LOADS` or in any
+  one category.
 
 Proved, from the tree and its voltages to the schedule's figures:
 
@@ -286,9 +291,10 @@ It's also proved that once a mistake has been passed up to the command, no repor
 printed and the exit code is 1.
 
 Checked at run time: overflow and indexes, that a cycle which the graph library reports really
-follows the feeds, and that the schedule is given voltages for every main panel. The proofs cover
-the runs that pass those checks, and any other run stops with a panic. They also rely on the claims
-of Stet's own libraries.
+follows the feeds, that the schedule is given voltages for every main panel, and that a row to be
+shown in kVA has no phase raised in VA unless its total is. The proofs cover the runs that pass
+those checks, and any other run stops with a panic. They also rely on the claims of Stet's own
+libraries.
 
 Only tested:
 
@@ -298,7 +304,8 @@ Only tested:
 - That the supplies are checked last, and for the report only if there are any.
 - That a schedule with no rating that's too small exits with 0.
 - Working out formulas, and rounding a size or a percentage up.
-- Which phases get the VA that are left over in sharing, and which are rounded down in kVA.
+- Which phases get the VA that are left over in sharing, which are rounded down in kVA, and which
+  takes a tenth that's handed on.
 - That `--kva` converts every row, that nothing else does, and that it's refused with `--amps`.
 - Which of a cycle's feeds is named, and the wording of most messages.
 - That panels more than 1,000 deep are refused.

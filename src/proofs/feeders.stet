@@ -110,7 +110,12 @@ proof fn total_is_over_all_categories(feeder: Feeder, panel: Panel, categories: 
   }
 }
 
-proof fn wholes_grow_upward(panel: Panel, subpanel: Panel, categories: [Category], category: Int) {
+pub proof fn wholes_grow_upward(
+  panel: Panel,
+  subpanel: Panel,
+  categories: [Category],
+  category: Int,
+) {
   require panel.subpanels.has(subpanel), 0 <= category < categories.size
   claim whole_below(subpanel, categories, category) <= whole_below(panel, categories, category)
 
