@@ -1,7 +1,10 @@
 # Notes
 
 ## Open questions about the spec
-None.
+- **Should a name get left-to-right marks if it has right-to-left signs or digits, but no such
+  letter?** The ticket gives marks only for letters, so a quoted name such as `"١"` (an Arabic 1) or
+  `"؟"` has none. A viewer can still swap two such names in the schedule, or reverse the figures
+  after one.
 
 ## Rules that must always hold
 1. A feeder's raw load is every load below it, each counted once, on the phases that it's wired to.

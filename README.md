@@ -215,6 +215,12 @@ If any is `TOO SMALL`, the whole schedule is still printed, and the exit code is
 The schedule has limits. Currents add as plain numbers, with no phase angles, which errs high.
 Transformers and neutrals aren't covered.
 
+## Right-to-left names
+
+In the report and the schedule, a name that has a Hebrew, Arabic or other right-to-left letter is
+printed between two left-to-right marks (U+200E), so that the columns beside it keep their order.
+The marks take up no column. Other names, and messages, have none.
+
 ## Mistakes
 
 A mistake stops the run before any figure is printed:
@@ -309,7 +315,8 @@ Only tested:
 - That `--kva` converts every row, that nothing else does, and that it's refused with `--amps`.
 - Which of a cycle's feeds is named, and the wording of most messages.
 - That panels more than 1,000 deep are refused.
-- That `--amps` chooses the schedule, and printing the figures or a mistake.
+- That `--amps` chooses the schedule, and printing the figures or a mistake, which includes the
+  marks around right-to-left names.
 
 The tests compare generated formulas, and the whole report and schedule on generated buildings, with
 separate, plain models. They also compare both examples' reports, and the office's schedule, in

@@ -1,6 +1,6 @@
 // Lays out the report or the schedule as one table, so that its columns line up from feeder to
 // feeder.
-import unicode
+import unicode { Align }
 import ./building { Category }
 import ./feeders { Feeder }
 import ./kva
@@ -27,7 +27,7 @@ pub fn format(main_feeders: [Feeder], categories: [Category], unit: Unit) -> Tex
     }
   }
 
-  unicode.format_table(rows, [:left, :left, :right, :right, :right, :right])
+  lay_out(rows, [:left, :left, :right, :right, :right, :right])
 }
 
 // The feeder's figures are already in whole VA or in tenths of a kVA, as `unit` says.
@@ -39,10 +39,10 @@ fn add_feeder(
   unit: Unit,
 ) {
   if not rows.is_empty() { rows.push([]) }
-  heading = "Feeder to {feeder.panel}, from {source}"
+  heading = "Feeder to {marked(feeder.panel)}, from {marked(source)}"
   rows.push(cells(heading, unit.symbol, phase => phase.letter, "Total"))
   for row in feeder.rows {
-    add_loads(edit rows, categories[row.category].name, row.raw, row.reduced, unit)
+    add_loads(edit rows, marked(categories[row.category].name), row.raw, row.reduced, unit)
   }
 
   add_loads(edit rows, "ALL LOADS", feeder.raw(), feeder.reduced(), unit)
@@ -78,13 +78,13 @@ pub fn format_schedule(entries: [Entry]) -> Text {
     ["Feeder to", "From", "Volts", "A", "B", "C", "Needs", "Rating", "Status"],
   ]
   for entry in entries { add_entry(edit rows, entry, main_source) }
-  unicode.format_table(rows, [:left, :left, :left, :right, :right, :right, :right, :right, :left])
+  lay_out(rows, [:left, :left, :left, :right, :right, :right, :right, :right, :left])
 }
 
 fn add_entry(edit rows: List<Cells>, entry: Entry, source: Str) {
   rows.push([
-    entry.panel,
-    source,
+    marked(entry.panel),
+    marked(source),
     "{entry.voltages.between_phases.with_commas()}/{entry.voltages.to_neutral.with_commas()}",
     with_one_decimal(entry.tenths.a),
     with_one_decimal(entry.tenths.b),
@@ -98,3 +98,46 @@ fn add_entry(edit rows: List<Cells>, entry: Entry, source: Str) {
 }
 
 fn with_one_decimal(tenths: Size) -> Text { "{(tenths / 10).with_commas()}.{tenths % 10}" }
+
+// Without a left-to-right mark on each side, a right-to-left name would take the columns beside it
+// into its own direction, and the phases would read backwards.
+fn marked(name: Str) -> Text {
+  if name.chars.any(is_right_to_left_letter) { "\u{200e}{name}\u{200e}" } else { name }
+}
+
+// Unicode keeps these ranges for right-to-left scripts, and has no such letter outside them.
+fn is_right_to_left_letter(char: Char) -> Bool {
+  char is '\u{590}'..='\u{8ff}' | '\u{fb1d}'..='\u{fdff}' | '\u{fe70}'..='\u{feff}'
+      | '\u{10800}'..='\u{10fff}' | '\u{1e800}'..='\u{1efff}'
+    and unicode.is_letter(char)
+}
+
+// This isn't `unicode.format_table`, which leaves out left-to-right marks. No cell needs escaping,
+// since a name can't have a control character or a mark of its own.
+fn lay_out(rows: [Cells], alignments: [Align]) -> Text {
+  var widths = List.filled(alignments.size, 0)
+  for row in rows {
+    for column, cell in row {
+      widths[column] = max(widths[column], unicode.display_width(cell))
+    }
+  }
+
+  var text = ""
+  for row in rows {
+    for column, cell in row {
+      padding = widths[column] - unicode.display_width(cell)
+      if column > 0 { text.add("  ") }
+      if alignments[column] is :right { add_spaces(edit text, padding) }
+      text.add(cell)
+      if alignments[column] is :left and column < row.size - 1 { add_spaces(edit text, padding) }
+    }
+
+    text.push('\n')
+  }
+
+  text
+}
+
+fn add_spaces(edit text: Text, count: Size) {
+  for _ in 0..count { text.push(' ') }
+}

@@ -63,3 +63,19 @@ test "a name in any script moves no column, and has marks just if it has a right
       .replace(lower.stand_in("$"), lower.printed())
       .replace(category.stand_in("&"), category.printed())
 }
+
+// The scripts whose letters have the direction R or AL in Unicode 17.
+const right_to_left_scripts = """
+  Adlm Arab Armi Avst Chrs Cprt Elym Gara Hatr Hebr Hung Khar Lydi Mand Mani Mend Merc Mero Narb
+  Nbat Nkoo Orkh Ougr Palm Phli Phlp Phnx Prti Rohg Samr Sarb Sidt Sogd Sogo Syrc Thaa Yezi
+  """
+
+test "the right-to-left letters are those of the right-to-left scripts" {
+  tatweel = '\u{640}'  // Several of those scripts share it, so it has none of its own.
+  for code in 0..=0x10ffff {
+    char = Char.of(u32(code)) else continue
+    expect is_right_to_left_letter(char)
+      == (unicode.is_letter(char)
+        and (char == tatweel or right_to_left_scripts.contains(unicode.script(char).label)))
+  }
+}
