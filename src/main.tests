@@ -625,3 +625,56 @@ test "a right-to-left name has its marks in the report, but not in a message" wi
     }
   })
 }
+
+test "two thirds of a load is exactly enough for its rating" with scenarios {
+  input = """
+    supply Main at 208/120 V
+    category kitchen at 2 / 3 * 100%
+    panel Main \{
+      rating 20 A
+      load kitchen 3600 VA on A
+    }
+    """
+  schedule = """
+    Feeder to  From        Volts       A    B    C  Needs  Rating  Status
+    Main       the supply  208/120  20.0  0.0  0.0   20.0      20  ok
+    """
+  expect_schedule(input, exit_code: 0, schedule)
+}
+
+test "percentages are exact in tiers too, and only the total is rounded" with scenarios {
+  input = """
+    category kitchen \{
+      first 1000 VA at 2 / 3 * 100%
+      rest at 100% / 3
+    }
+    category motors at 100% / 0.85
+    panel Main \{
+      load motors 850 kVA on C
+      panel Left \{ load kitchen 1000 VA on A }
+      panel Right \{ load kitchen 1000 VA on B }
+    }
+    """
+  report = """
+    Feeder to Main, from the supply  VA           A      B          C      Total
+      kitchen                        raw      1,000  1,000          0      2,000
+                                     reduced    500    500          0      1,000
+      motors                         raw          0      0    850,000    850,000
+                                     reduced      0      0  1,000,000  1,000,000
+      ALL LOADS                      raw      1,000  1,000    850,000    852,000
+                                     reduced    500    500  1,000,000  1,001,000
+
+    Feeder to Left, from Main        VA           A      B          C      Total
+      kitchen                        raw      1,000      0          0      1,000
+                                     reduced    667      0          0        667
+      ALL LOADS                      raw      1,000      0          0      1,000
+                                     reduced    667      0          0        667
+
+    Feeder to Right, from Main       VA           A      B          C      Total
+      kitchen                        raw          0  1,000          0      1,000
+                                     reduced      0    667          0        667
+      ALL LOADS                      raw          0  1,000          0      1,000
+                                     reduced      0    667          0        667
+    """
+  expect_report("", input, report)
+}
