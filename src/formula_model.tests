@@ -4,7 +4,7 @@ import big { Integer }
 import ./parser
 
 pub type Kind = number | percentage | power
-type Sign = plus | minus | times | over
+pub type Sign = plus | minus | times | over
 
 // Every operation that has a result, and the kind of that result.
 const operations: List<(Kind, Sign, Kind, Kind)> = [
@@ -41,11 +41,11 @@ table symbol(sign: Sign) -> Str {
 // A fraction that's never reduced. Its bottom is positive.
 pub data Ratio { top: Integer, bottom: Integer }
 
-fn ratio(top: Int, bottom: Int) -> Ratio {
+pub fn ratio(top: Int, bottom: Int) -> Ratio {
   Ratio { top: Integer.from_int(top), bottom: Integer.from_int(bottom) }
 }
 
-fn work_out(left: Ratio, sign: Sign, right: Ratio) -> Ratio? {
+pub fn work_out(left: Ratio, sign: Sign, right: Ratio) -> Ratio? {
   (a, b, c, d) = (left.top, left.bottom, right.top, right.bottom)
   (top, bottom) = match sign {
     :plus => (a.mul(d).add(c.mul(b)), b.mul(d))

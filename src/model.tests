@@ -2,7 +2,7 @@
 // model calls nothing of the program's.
 import big { Integer }
 import unicode
-import ./formula_model { Formula }
+import ./formula_model { Formula, Ratio, ratio, work_out }
 import ./interpreter
 import ./report { Unit }
 import ./source
@@ -42,13 +42,13 @@ data PlanPanel { parent_choice: PanelNumber, is_written_in_place: Bool }
 
 data Plan { factors: [PlanFactor; 2], panels: [PlanPanel; panel_count], loads: List<PlanLoad> }
 
-// A size in VA or a rate in millionths, with its text and the lines that define its constants.
-data Quantity { lets: Text = "", text: Text, value: Int }
+// A size in VA or an exact rate, with its text and the lines that define its constants.
+data Quantity<T> { lets: Text = "", text: Text, value: T }
 
 // A thousand loads of this size stay within the limit on all loads together.
 const largest_size = 1_000_000_000
 
-fn PlanSize.quantity(self, name: Str = "k") -> Quantity {
+fn PlanSize.quantity(self, name: Str = "k") -> Quantity<Int> {
   if @formula?.write(:power, name) is some(written)
       and written.value?.steps_up(1, largest_size) is some(value) {
     return Quantity { lets: written.lets, text: written.text, value }
@@ -57,13 +57,14 @@ fn PlanSize.quantity(self, name: Str = "k") -> Quantity {
   Quantity { text: "{@plain} VA", value: @plain }
 }
 
-fn PlanRate.quantity(self, name: Str = "k") -> Quantity {
+fn PlanRate.quantity(self, name: Str = "k") -> Quantity<Ratio> {
   if @formula?.write(:percentage, name) is some(written)
-      and written.value?.steps_up(1_000_000, 100_000_000) is some(value) {
+      and written.value is some(value)
+      and value.steps_up(1, 100) is not none {
     return Quantity { lets: written.lets, text: written.text, value }
   }
 
-  Quantity { text: "{@plain}%", value: @plain * 10_000 }
+  Quantity { text: "{@plain}%", value: ratio(@plain, 100) }
 }
 
 fn PlanTier.volt_amperes(self) -> Int { @width * @scale.volt_amperes }
@@ -145,17 +146,22 @@ fn Plan.panel_source(self, panel: Int) -> Text {
   text + "}\n"
 }
 
-// Fills each tier in turn from what's left of the total.
+fn add_part(sum: Ratio, volt_amperes: Int, rate: PlanRate) -> Ratio {
+  part = work_out(ratio(volt_amperes, 1), :times, rate.quantity().value) else panic("it's defined")
+  work_out(sum, :plus, part) else panic("it's defined")
+}
+
+// Fills each tier in turn from what's left of the total, and finds the least whole VA that covers
+// it.
 fn reduce(factor: PlanFactor, total: Int) -> Int {
-  var left = total, millionths: i128 = 0
+  var left = total, sum = ratio(0, 1)
   for tier in factor.tiers {
     counted = min(left, tier.volt_amperes())
-    millionths += i128(counted) * tier.rate.quantity().value
+    if counted > 0 { sum = add_part(sum, counted, tier.rate) }
     left -= counted
   }
 
-  millionths += i128(left) * factor.rest.quantity().value
-  Int(millionths / 1_000_000) + Int(millionths % 1_000_000 > 0)
+  add_part(sum, left, factor.rest).steps_up(1, 100 * total) else panic("no rate is above 10,000%")
 }
 
 // Rounds each share down, and then tops up whichever is furthest short until they add up.
@@ -255,6 +261,28 @@ test "the report matches the model, with small whole numbers" (generated: Plan) 
 test "the report matches the model, with formulas and large sizes" (plan: Plan) {
   unit = each(Unit.all)
   expect plain_lines(interpreter.interpret(plan.source(), unit)) == plan.expected_report(unit)
+}
+
+type Term = Int where 1 <= it <= 99
+
+// A tier that's `bottom * count` VA wide, at `top / bottom`, counts as just `top * count` VA.
+data WholeTier { top: Term, bottom: Term, count: Width }
+
+// Where the exact answer is a whole number, any rounding of a percentage would show.
+test "percentages that make a whole number of VA give just that number" (
+  tiers: List<WholeTier>,
+  rest: WholeTier,
+) {
+  var text = "category c \{\n", raw = 0
+  for tier in tiers {
+    raw += tier.bottom * tier.count
+    text.add("up to {raw} VA at {tier.top} / {tier.bottom} * 100%\n")
+  }
+
+  raw += rest.bottom * rest.count
+  text.add("rest at {rest.top}00% / {rest.bottom}\n}\npanel P \{ load c {raw} VA on A }")
+  reduced = (tiers + [rest]).sum(tier => tier.top * tier.count)
+  expect plain_lines(interpreter.interpret(text))[2] == "reduced {reduced} 0 0 {reduced}"
 }
 
 // The figures that end a line of the report, in VA or in tenths of a kVA: A, B, C and Total.
