@@ -10,8 +10,8 @@
 1. A feeder's raw load is every load below it, each counted once, on the phases that it's wired to.
 2. At every feeder, a demand factor applies to its category's combined raw load, and never to a
    figure that's already been reduced.
-3. Each volt-ampere of that total counts at the percentage of the tier that it falls in, and
-   rounding never makes the reduced whole smaller.
+3. Each volt-ampere of that total counts at the percentage of the tier that it falls in, exactly as
+   it's written, and the reduced whole is the least whole VA that covers them all.
 4. The phase figures add up to the whole, and each phase bears its fair part of it.
 5. No feeder's reduced total is less than that of a feeder that it supplies.
 6. An undefined category, a panel that contains itself, or any other mistake stops the run with the
@@ -56,5 +56,6 @@
   comment.
 - These limits keep the arithmetic exact and the stack safe, and going past one is a mistake: all
   loads together, and a tier's end, 1,000,000 MVA; a percentage, 10,000%; panels 1,000 deep;
-  parentheses 100 deep; and about 1,000 digits in the result of any operation. A number that's
-  written out may be longer, up to a few thousand digits.
+  parentheses 100 deep; and about 1,000 digits in the result of any operation, or in the least
+  common denominator of a category's percentages, for which the offending line is the category's
+  first. A number that's written out may be longer, up to a few thousand digits.

@@ -97,8 +97,8 @@ Panels and categories can be defined in any order. Their names are letters, digi
 Any size or percentage can be a **formula**, with `+ - * /`, parentheses, constants, `min(…)` and
 `max(…)`. A number is plain, a percentage (`35%`), or a power in `VA`, `kVA` or `MVA`. Where a size
 or a percentage is needed, a plain number is refused, and so is a sum of different kinds. Formulas
-are worked out exactly. Then a load's size is rounded up to a whole VA, and a percentage up to the
-next 0.0001%. A tier's size has to be a whole number of VA.
+are worked out exactly. Then a load's size is rounded up to a whole VA, but a percentage is never
+rounded, so `2 / 3 * 100%` of 3,000 VA is 2,000 VA. A tier's size has to be a whole number of VA.
 
 Write numbers as `3000` and `0.8`. A comma between two digits is refused, so `max(2, 3)` needs its
 space. A number in `VA` with exactly three digits after its point is refused too: for `7.500 VA`,
@@ -261,9 +261,9 @@ Proved, from the tree to the figures in VA:
 
 - Every feeder has a row for each category with more than 0 VA below it. The raw figures add up to
   those loads, and each is less than 1 VA from its phase's exact load.
-- The reduced figures add up to what the tiers make of that raw total, counted one VA at a time and
-  rounded up. Each is less than 1 VA from its proportion of that whole, going by the raw figures
-  as they're printed.
+- The reduced figures add up to the least whole VA that covers what the tiers make of that raw
+  total, counted one VA at a time at the exact percentages. Each is less than 1 VA from its
+  proportion of that whole, going by the raw figures as they're printed.
 - `ALL LOADS` is the sum of the rows, on each phase.
 - No feeder's reduced total is less than that of a feeder that it supplies, in `ALL LOADS` or in any
   one category. A single phase can be less.
@@ -296,11 +296,12 @@ Proved, from the tree and its voltages to the schedule's figures:
 It's also proved that once a mistake has been passed up to the command, no report or schedule is
 printed and the exit code is 1.
 
-Checked at run time: overflow and indexes, that a cycle which the graph library reports really
-follows the feeds, that the schedule is given voltages for every main panel, and that a row to be
-shown in kVA has no phase raised in VA unless its total is. The proofs cover the runs that pass
-those checks, and any other run stops with a panic. They also rely on the claims of Stet's own
-libraries.
+Checked at run time: overflow and indexes, that a category's tiers are in order and the common
+denominator of its percentages is a multiple of each one's, that a cycle which the graph library
+reports really follows the feeds, that the schedule is given voltages for every main panel, and that
+a row to be shown in kVA has no phase raised in VA unless its total is. The proofs cover the runs
+that pass those checks, and any other run stops with a panic. They also rely on the claims of Stet's
+own libraries.
 
 Only tested:
 
@@ -309,7 +310,7 @@ Only tested:
   `rating`.
 - That the supplies are checked last, and for the report only if there are any.
 - That a schedule with no rating that's too small exits with 0.
-- Working out formulas, and rounding a size or a percentage up.
+- Working out formulas, rounding a size up, and refusing percentages that have too many digits.
 - Which phases get the VA that are left over in sharing, which are rounded down in kVA, and which
   takes a tenth that's handed on.
 - That `--kva` converts every row, that nothing else does, and that it's refused with `--amps`.

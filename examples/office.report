@@ -6,9 +6,9 @@ Feeder to Main, from the supply  VA            A       B       C   Total
   outlets                        raw       9,360   8,640  13,680  31,680
                                  reduced   6,157   5,684   8,999  20,840
   kitchen                        raw           0   4,000   4,000   8,000
-                                 reduced       0   3,501   3,500   7,001
+                                 reduced       0   3,500   3,500   7,000
   ALL LOADS                      raw      20,454  20,194  24,994  65,642
-                                 reduced  18,196  17,549  19,813  55,558
+                                 reduced  18,196  17,548  19,813  55,557
 
 Feeder to LP-1, from Main        VA            A       B       C   Total
   lighting                       raw       3,780       0       0   3,780
@@ -24,9 +24,9 @@ Feeder to LP-2, from Main        VA            A       B       C   Total
   outlets                        raw       9,360       0   6,480  15,840
                                  reduced   7,635       0   5,285  12,920
   kitchen                        raw           0   4,000   4,000   8,000
-                                 reduced       0   3,501   3,500   7,001
+                                 reduced       0   3,500   3,500   7,000
   ALL LOADS                      raw       9,360   7,240  10,480  27,080
-                                 reduced   7,635   7,551   8,785  23,971
+                                 reduced   7,635   7,550   8,785  23,970
 
 Feeder to Plant room, from Main  VA            A       B       C   Total
   motors                         raw       7,314   4,314   7,314  18,942

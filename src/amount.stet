@@ -1,5 +1,5 @@
 // The values of formulas. Each has a kind, so that `35` isn't taken for `35%`, nor `3` for `3 kVA`.
-import ./fraction { Fraction }
+import ./fraction { Fraction, max_bits }
 
 pub table Kind | description: Str {
   number       | "a plain number"
@@ -19,9 +19,6 @@ pub table Operator | symbol: Str {
 
 // Why an operation has no result.
 pub data Undefined { reason: Text }
-
-// About 1,000 digits. Without a limit, a few lines of repeated squaring would fill the memory.
-const max_bits = 3_400
 
 table product_kind(left: Kind, right: Kind) -> Kind? {
   :power  | :power  => none

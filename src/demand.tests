@@ -1,7 +1,9 @@
-const lighting = Factor {
-  tiers: [Tier { up_to: 3_000, rate: full_rate }, Tier { up_to: 120_000, rate: 350_000 }],
-  rest: 250_000,
-}
+import ./rates { percent }
+
+const lighting = Factor(
+  [Tier { up_to: 3_000, rate: percent(100) }, Tier { up_to: 120_000, rate: percent(35) }],
+  rest: percent(25),
+)
 
 test "each tier counts at its own percentage" {
   expect lighting.reduce(0) == 0
@@ -14,10 +16,10 @@ test "each tier counts at its own percentage" {
 test "a part of a volt-ampere is rounded up, and only once" {
   expect lighting.reduce(3_001) == 3_001
 
-  thirds = Factor { tiers: [Tier { up_to: 1, rate: 300_000 }], rest: 300_000 }
+  thirds = Factor([Tier { up_to: 1, rate: percent(30) }], rest: percent(30))
   expect thirds.reduce(2) == 1
 }
 
 test "the largest total can be counted at the largest percentage" {
-  expect Factor { tiers: [], rest: max_rate }.reduce(max_power) == 100 * max_power
+  expect Factor([], rest: percent(10_000)).reduce(max_power) == 100 * max_power
 }

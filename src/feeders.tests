@@ -1,13 +1,14 @@
 import ./building { Connection }
-import ./demand { Tier, full_rate }
+import ./demand { Tier }
+import ./rates { percent }
 
 // The first 10 kVA of outlets count in full and the rest at half. Motors count in full.
 const categories: List<Category> = [
   Category {
     name: "outlets",
-    factor: Factor { tiers: [Tier { up_to: 10_000, rate: full_rate }], rest: full_rate / 2 },
+    factor: Factor([Tier { up_to: 10_000, rate: percent(100) }], rest: percent(50)),
   },
-  Category { name: "motors", factor: Factor { tiers: [], rest: full_rate } },
+  Category { name: "motors", factor: Factor([], rest: percent(100)) },
 ]
 
 const on_a = Connection { a: true }

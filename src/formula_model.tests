@@ -195,9 +195,9 @@ fn call(function: Str, arguments: [Written]) -> Written {
   }
 }
 
-// The limits that NOTES.md gives, in VA and in millionths.
+// The limits that NOTES.md gives. The rate 1 stands for 100%.
 const largest_power = 1_000_000_000_000
-const largest_rate = 100_000_000
+const largest_rate = 100
 
 fn refusal_of(text: Str) -> Text {
   _ = parser.parse(text) catch mistake { return mistake.message }
@@ -231,11 +231,12 @@ test "min and max compare negative values too" (formula: Formula) {
   expect parser.parse("{size.lets}panel P \{ load c {size.text} on A }").loads[0].power == power
 }
 
-test "a percentage is its formula's exact value, rounded up to 0.0001%" (formula: Formula) {
+test "a percentage is its formula's exact value, and is never rounded" (formula: Formula) {
   percentage = formula.write(:percentage, "k")
   text = "{percentage.lets}category c at {percentage.text}"
-  if percentage.value?.steps_up(1_000_000, largest_rate) is some(rate) {
-    expect parser.parse(text).categories[0].category.factor.rest == rate
+  total = each(1_000_000, largest_power)
+  if percentage.value?.steps_up(total, largest_rate * total) is some(reduced) {
+    expect parser.parse(text).categories[0].category.factor.reduce(total) == reduced
   } else {
     expect refusal_of(text) == expected_refusal(percentage, "a percentage can't be above 10,000%")
   }
@@ -243,7 +244,7 @@ test "a percentage is its formula's exact value, rounded up to 0.0001%" (formula
 
 test "a tier's size is its formula's exact value, and is never rounded" (formula: Formula) {
   size = formula.write(:power, "k")
-  text = "{size.lets}category c \{\n{each("first", "up to")} {size.text} at 1%\nrest at 1%\n}"
+  text = "{size.lets}category c \{\n{each("first", "up to")} {size.text} at 100%\nrest at 0%\n}"
   value = size.value else return
   end = value.steps_up(1, largest_power) else return
   if is_below(value, ratio(end, 1)) {
@@ -251,7 +252,7 @@ test "a tier's size is its formula's exact value, and is never rounded" (formula
   } else if end == 0 {
     expect refusal_of(text) == "this tier has to end above 0 VA, where it begins"
   } else {
-    expect parser.parse(text).categories[0].category.factor.tiers[0].up_to == end
+    expect parser.parse(text).categories[0].category.factor.reduce(largest_power) == end
   }
 }
 

@@ -1,6 +1,9 @@
 // Exact fractions, so that a formula is only rounded once it's finished.
 import big { Integer }
 
+// About 1,000 digits. Without a limit, a few lines of repeated squaring would fill the memory.
+pub const max_bits = 3_400
+
 // It's kept in lowest terms with a positive denominator, so `==` compares values.
 pub type Fraction { numerator: Integer, denominator: Integer }
 
@@ -54,6 +57,29 @@ pub fn Fraction.round_up(self) -> Int? { divide(@numerator, @denominator, :ceili
 // The size of the numerator or the denominator, whichever is longer.
 pub fn Fraction.bit_length(self) -> Int {
   max(@numerator.magnitude.bit_length(), @denominator.magnitude.bit_length())
+}
+
+// The least common multiple of this fraction's denominator and another.
+pub fn Fraction.common_denominator(self, other: Integer) -> Integer {
+  other.mul(in_lowest_terms(other, @denominator).denominator)
+}
+
+// Whether this is the same number as `numerator / denominator`.
+pub spec fn Fraction.equals(self, numerator: Integer, denominator: Integer) -> Bool {
+  denominator.value() > 0
+    and numerator.value() * @denominator.value() == @numerator.value() * denominator.value()
+}
+
+// The numerator, when this is written over a multiple of its denominator.
+pub fn Fraction.numerator_over(self, denominator: Integer) -> Integer {
+  require denominator.sign() > 0
+  claim @equals(result, denominator)
+
+  if denominator.div_rem_floor(@denominator) is some(times) and times.remainder.is_zero() {
+    return @numerator.mul(times.quotient)
+  }
+
+  panic("that's a multiple of the denominator")
 }
 
 fn in_lowest_terms(numerator: Integer, denominator: Integer) -> Fraction {

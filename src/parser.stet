@@ -2,7 +2,7 @@
 // come in any order.
 import ./amount { Kind }
 import ./building { Amperes, Category, Connection, Voltages, max_volts_or_amperes }
-import ./demand { Factor, Power, Rate, Tier, full_rate, max_power, max_rate }
+import ./demand { Factor, Power, Tier, max_power, max_rate }
 import ./formula { Constants }
 import ./fraction { Fraction }
 import ./phases { Phase }
@@ -209,19 +209,24 @@ fn Parser.read_whole_number(edit self, unit: Str) -> Int {
 fn Parser.read_category(edit self) {
   line = @reader.line
   name = @reader.name("category")
-  factor = if @reader.eat("\{") {
+  (tiers, rest) = if @reader.eat("\{") {
     @read_tiers()
   } else if @reader.eat_keyword("at") {
-    Factor { tiers: [], rest: @read_rate() }
+    (List<Tier>(), @read_rate())
   } else {
     fail @reader.unexpected("'at' or '\{'")
+  }
+
+  factor = Factor(tiers, rest) catch _ {
+    message: Text = "this category's percentages have too many digits to be worked out exactly"
+    fail source.Mistake { line, message }
   }
 
   @description.categories.push(CategoryStatement { line, category: Category { name, factor } })
 }
 
 // The last tier has to be `rest`, so that no load is ever left without a percentage.
-fn Parser.read_tiers(edit self) -> Factor {
+fn Parser.read_tiers(edit self) -> (List<Tier>, Fraction) {
   opening_line = @reader.line
   var tiers = List<Tier>()
   loop {
@@ -234,7 +239,7 @@ fn Parser.read_tiers(edit self) -> Factor {
   rest = @read_tier_rate()
   @reader.continue_block(opening_line)
   if not @reader.eat("}") { fail @reader.unexpected("'}' after the 'rest' tier") }
-  Factor { tiers, rest }
+  (tiers, rest)
 }
 
 // first SIZE, next SIZE, or up to SIZE
@@ -268,21 +273,20 @@ fn Parser.read_tier_size(edit self) -> Fraction {
   size
 }
 
-fn Parser.read_tier_rate(edit self) -> Rate {
+fn Parser.read_tier_rate(edit self) -> Fraction {
   @reader.expect_keyword("at")
   rate = @read_rate()
   @reader.end_statement()
   rate
 }
 
-// Rounds up to the next 0.0001%.
-fn Parser.read_rate(edit self) -> Rate {
-  value = @read_value(:percentage, "a percentage, such as 35%")
-  if value.times(Fraction.whole(full_rate)).round_up() is some(rate) and rate <= max_rate {
-    return rate
+fn Parser.read_rate(edit self) -> Fraction {
+  rate = @read_value(:percentage, "a percentage, such as 35%")
+  if Fraction.whole(max_rate).is_less_than(rate) {
+    fail @reader.mistake("a percentage can't be above {(max_rate * 100).with_commas()}%")
   }
 
-  fail @reader.mistake("a percentage can't be above {(max_rate * 100 / full_rate).with_commas()}%")
+  rate
 }
 
 // Reads a formula whose result has to be of the given kind, and can't be negative.

@@ -1,3 +1,5 @@
+import ./rates { percent }
+
 fn factor_in(text: Str) -> Factor { parse(text).categories[0].category.factor }
 
 fn problem_with(text: Str) -> Text {
@@ -10,7 +12,7 @@ fn with_tiers(tiers: [Str]) -> Text { "category c \{\n" + tiers.join("\n") + "\n
 
 test "a category may have one percentage for everything" {
   expect factor_in(each("category motors at 125%", `category motors { rest at 125% }`))
-    == Factor { tiers: [], rest: 1_250_000 }
+    == Factor([], rest: percent(125))
 }
 
 test "a tier is given by its width or by its end" {
@@ -19,13 +21,27 @@ test "a tier is given by its width or by its end" {
     each("next 117 kVA at 35%", "up to 120 kVA at 35%"),
     "rest at 25%",
   ])
-  expect factor_in(text) == Factor {
-    tiers: [Tier { up_to: 3_000, rate: 1_000_000 }, Tier { up_to: 120_000, rate: 350_000 }],
-    rest: 250_000,
-  }
+  expect factor_in(text) == Factor(
+    [Tier { up_to: 3_000, rate: percent(100) }, Tier { up_to: 120_000, rate: percent(35) }],
+    rest: percent(25),
+  )
 }
 
-test "a percentage is rounded up" { expect factor_in("category c at 100% / 3").rest == 333_334 }
+test "a percentage is never rounded" {
+  expect factor_in("category c at 100% / 3").reduce(999_999_999_999) == 333_333_333_333
+  expect factor_in("category c at 50.{"0".repeat(900)}1%").reduce(2) == 2
+  expect factor_in("category c at 49.{"9".repeat(900)}%").reduce(max_power) == max_power / 2
+}
+
+test "a category's percentages may need about 1,000 digits together, and no more" {
+  // Numbers that are next to each other have no common factor.
+  (short, long) = ("1" + "0".repeat(499), "1" + "0".repeat(599))
+  expect problem_with(with_tiers(["first 1 VA at 1% / {short}1", "rest at 1% / {short}2"]))
+    == "none"
+  expect problem_with(with_tiers(["first 1 VA at 1% / {long}1", "rest at 2% / {long}1"])) == "none"
+  expect problem_with("\n" + with_tiers(["first 1 VA at 1% / {long}1", "rest at 1% / {long}2"]))
+    == "2: this category's percentages have too many digits to be worked out exactly"
+}
 
 test "tiers have to cover every total once" {
   first = "first 3 kVA at 100%"
@@ -133,7 +149,7 @@ test "a constant can be used in sizes, percentages and later constants" {
     category c at continuous
     panel Main \{ load c general on A }
     """)
-  expect description.categories[0].category.factor.rest == 1_250_000
+  expect description.categories[0].category.factor == Factor([], rest: percent(125))
   expect description.loads[0].power == 2_550
 }
 

@@ -86,8 +86,7 @@ proof fn rows_are_right(rows: [Row], sixths: [PerPhase], panel: Panel, categorie
 // A category's reduced whole on a panel's feeder, whether or not it has a row there.
 pub spec fn whole_below(panel: Panel, categories: [Category], category: Int) -> Int {
   if not (0 <= category < categories.size) { return 0 }
-  exact = demand.exact_demand(categories[category].factor, raw_below(panel, category))
-  (exact + demand.full_rate - 1) / demand.full_rate
+  demand.reduction(categories[category].factor, raw_below(panel, category))
 }
 
 // Summing over every category makes two feeders comparable, though they have different rows.
