@@ -63,6 +63,25 @@ awk 'BEGIN {
 expect_schedule varied 'supply Main at 208/120 V' \
   '0: Main the supply 208/120 0.0 41675.0 0.0 41675.0 41675 ok'
 
+# In kVA, ALL LOADS adds up all their roundings, so the raw total is above its 5,013,502.5 kVA.
+expect_kva_totals varied '0.0 5013750.0 0.0 5013750.0' '0.0 5001.0 0.0 5001.0'
+
+# 10,000 panels with right-to-left names, each of which reaches all of 10,000 tiers at two thirds.
+# The rest counts at a percentage that's so small that it has 1,000 digits, and still adds a VA.
+awk 'BEGIN {
+  print "category c {"
+  for (tier = 1; tier <= 10000; tier++) print "up to " 3 * tier " VA at 2 / 3 * 100%"
+  printf "rest at 1%% / 1"
+  for (digit = 0; digit < 1000; digit++) printf "0"
+  print "\n}\npanel Main {"
+  for (panel = 0; panel < 10000; panel++) print "panel \327\220" panel " { load c 30 kVA on A }"
+  print "}"
+}' > tiered
+"$PROGRAM" tiered > out
+expect_totals '300000000 0 0 300000000' '20001 0 0 20001'
+test "$(grep -c 'reduced  *20,000 ' out)" = 20000
+test "$(grep -c "$(printf '\342\200\216'), from Main" out)" = 10000
+
 # A cycle that's much longer than the deepest nesting.
 awk 'BEGIN {
   for (panel = 0; panel < 100000; panel++) print "panel P" panel " { feed P" (panel + 1) % 100000 " }"
