@@ -213,7 +213,9 @@ If any is `TOO SMALL`, the whole schedule is still printed, and the exit code is
 `--amps`, no rating is compared.
 
 The schedule has limits. Currents add as plain numbers, with no phase angles, which errs high.
-Transformers and neutrals aren't covered.
+Transformers and neutrals aren't covered. A three-phase load's current comes from the lower voltage,
+so **it can be slightly below size ÷ (√3 × the higher voltage)**, by up to 2%. At 380/220 V, 66 kVA
+shows as 100.0 A, where that formula gives 100.3 A.
 
 ## Right-to-left names
 
