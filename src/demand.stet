@@ -138,24 +138,10 @@ proof fn demand_within(factor: Factor, at: Int, total: Int) {
 
   if total > factor.stretches[at].start {
     demand_within(factor, at, total - 1)
-    prove every later in at + 1..factor.stretches.size {
-      total <= factor.stretches[later].start
-    } by {
-      starts_ascend(factor, at + 1, later)
-    }
-
-    prove rate_after(factor, total - 1) == factor.stretches[at].rate.value()
+    prove every later in at + 1..factor.stretches.size { total <= factor.stretches[later].start }
   } else if at > 0 {
     demand_within(factor, at - 1, total)
   }
-}
-
-proof fn starts_ascend(factor: Factor, earlier: Int, later: Int) {
-  require 0 <= earlier <= later < factor.stretches.size
-  claim factor.stretches[earlier].start <= factor.stretches[later].start
-  decreases later
-
-  if earlier < later { starts_ascend(factor, earlier, later - 1) }
 }
 
 // Adding load can never make a cable look smaller.
