@@ -9,8 +9,12 @@ pub const max_rate = 100
 // A raw load, in volt-amperes (VA).
 pub type Power = Int where 0 <= it <= max_power
 
-// A tier begins where the one before it ends. The rate 1 stands for 100%.
-pub data Tier { up_to: Power, rate: Fraction }
+// A percentage, where 1 stands for 100%.
+pub type Rate = Fraction
+  where not it.is_negative() and not Fraction.whole(max_rate).is_less_than(it)
+
+// A tier begins where the one before it ends.
+pub data Tier { up_to: Power, rate: Rate }
 
 // A factor counts in *parts* of a VA, which are so small that each of its rates is a whole number
 // of them. So no percentage is ever rounded.
@@ -44,7 +48,7 @@ spec fn follows(earlier: Stretch, start: Int, below: Int) -> Bool {
 }
 
 // Whatever is above the last tier counts at the rate `rest`.
-pub fn Factor.new(tiers: [Tier], rest: Fraction) -> Factor {
+pub fn Factor.new(tiers: [Tier], rest: Rate) -> Factor {
   require every at in 1..tiers.size { tiers[at - 1].up_to <= tiers[at].up_to }
 
   // Each tier keeps its end and its exact rate, and so does the rest.

@@ -2,7 +2,7 @@
 // come in any order.
 import ./amount { Kind }
 import ./building { Amperes, Category, Connection, Voltages, max_volts_or_amperes }
-import ./demand { Factor, Power, Tier, max_power, max_rate }
+import ./demand { Factor, Power, Rate, Tier, max_power, max_rate }
 import ./formula { Constants }
 import ./fraction { Fraction }
 import ./phases { Phase }
@@ -226,7 +226,7 @@ fn Parser.read_category(edit self) {
 }
 
 // The last tier has to be `rest`, so that no load is ever left without a percentage.
-fn Parser.read_tiers(edit self) -> (List<Tier>, Fraction) {
+fn Parser.read_tiers(edit self) -> (List<Tier>, Rate) {
   opening_line = @reader.line
   var tiers = List<Tier>()
   loop {
@@ -273,20 +273,16 @@ fn Parser.read_tier_size(edit self) -> Fraction {
   size
 }
 
-fn Parser.read_tier_rate(edit self) -> Fraction {
+fn Parser.read_tier_rate(edit self) -> Rate {
   @reader.expect_keyword("at")
   rate = @read_rate()
   @reader.end_statement()
   rate
 }
 
-fn Parser.read_rate(edit self) -> Fraction {
-  rate = @read_value(:percentage, "a percentage, such as 35%")
-  if Fraction.whole(max_rate).is_less_than(rate) {
-    fail @reader.mistake("a percentage can't be above {(max_rate * 100).with_commas()}%")
-  }
-
-  rate
+fn Parser.read_rate(edit self) -> Rate {
+  Rate.of(@read_value(:percentage, "a percentage, such as 35%"))
+    else fail @reader.mistake("a percentage can't be above {(max_rate * 100).with_commas()}%")
 }
 
 // Reads a formula whose result has to be of the given kind, and can't be negative.
