@@ -157,11 +157,11 @@ would then add up to more than its Total. There the one or two phases with the l
 tenth are rounded down, C before B before A in a tie. So 1,000 VA on three phases shows as 0.4, 0.3
 and 0.3, and **a phase can show up to 66 VA less than its load**. A Total is never rounded down.
 
-That could make a reduction seem to raise a phase. So unless a category's reduced total in VA is
-above its raw total, a reduced phase that would show more than its raw figure hands 0.1 to one that
-shows less than its raw figure. If two could take it, it goes to the one that's furthest below its
-reduced load in VA, or least above it, and to the earlier in a tie. That phase can then show up to
-165 VA more than its load.
+This rounding could make a reduction seem to raise a phase. So unless a category's reduced total in
+VA is above its raw total, a reduced phase that would show more than its raw figure hands 0.1 to one
+that shows less than its raw figure. If two could take it, it goes to the one that's furthest below
+its reduced load in VA, or least above it, and to the earlier in a tie. That phase can then show up
+to 165 VA more than its load.
 
 Every figure of `ALL LOADS` is the sum of the figures printed above it, so each column adds up. The
 categories' roundings add up too. **For each category** on the feeder, `ALL LOADS` can be this far
@@ -276,8 +276,8 @@ Proved, from the figures in VA to those in kVA:
 
 - In each category, the phases add up to the Total, which is the total in VA rounded up to 0.1 kVA.
   So it's never less than in VA.
-- Each of its phases is rounded up too, in every row that adds up that way, unless that would show a
-  phase raised by a reduction. A phase is at most 66 VA below its figure in VA, and at most 99 VA
+- Each of its phases is rounded up too, in every row that adds up that way and then shows no phase
+  raised by a reduction. A phase is at most 66 VA below its figure in VA, and at most 99 VA
   above it, or 165 VA if it's reduced.
 - If a category's factor doesn't raise its total, none of its phases shows more reduced than raw.
 - `ALL LOADS` is the sum of the categories' figures in kVA, and is within the limits in the table
