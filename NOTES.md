@@ -1,30 +1,21 @@
 # Notes
 
-## Open questions about the spec
-- **Should a name get left-to-right marks if it has right-to-left signs or digits, but no such
-  letter?** The ticket gives marks only for letters, so a quoted name such as `"١"` (an Arabic 1) or
-  `"؟"` has none. A viewer can still swap two such names in the schedule, or reverse the figures
-  after one.
-
 ## Rules that must always hold
 1. A feeder's raw load is every load below it, each counted once, on the phases that it's wired to.
-2. At every feeder, a demand factor applies to its category's combined raw load, and never to a
-   figure that's already been reduced.
+2. At every feeder, a demand factor applies once, to its category's combined raw load, and never to
+   a figure that's already been reduced. That goes for currents as well as for loads.
 3. Each volt-ampere of that total counts at the percentage of the tier that it falls in, exactly as
    it's written, and the reduced whole is the least whole VA that covers them all.
-4. The phase figures add up to the whole, and each phase bears its fair part of it.
-5. No feeder's reduced total is less than that of a feeder that it supplies.
-6. An undefined category, a panel that contains itself, or any other mistake stops the run with the
-   offending line, and no figures are printed.
-7. No feeder needs less than its exact current on any phase, or than any feeder below it.
-8. A rating below what its feeder needs is never shown as `ok` or `chosen`, and the schedule then
+4. In VA and in kVA, every row adds up to its Total, and every column to `ALL LOADS`. Each phase
+   bears its fair part of the whole.
+5. No feeder has a smaller reduced total, or needs less current, than any feeder below it.
+6. No feeder needs less than its exact current on any phase.
+7. A rating below what its feeder needs is never shown as `ok` or `chosen`, and the schedule then
    never exits 0.
-9. Every current comes from the combined raw loads below its feeder, reduced once.
-10. No figure under Total is less in kVA than it is in VA.
-11. `--kva` changes only how the report's figures are shown. Without it, the report is in whole VA,
-    and it never affects the schedule.
-12. In kVA, every row adds up to its Total, and every column to `ALL LOADS`.
-13. In kVA, a category whose factor doesn't raise its total shows no phase raised.
+8. `--kva` rounds only the figures that are shown, and no Total is less in kVA than it is in VA.
+9. A category whose factor doesn't raise its total shows no phase raised, in VA or in kVA.
+10. An undefined category, a panel that contains itself, or any other mistake stops the run with the
+    offending line, and no figures are printed.
 
 ## Other rules
 - Main panels are reported in the order that they're defined, each followed by the panels below it

@@ -223,6 +223,10 @@ In the report and the schedule, a name that has a Hebrew, Arabic or other right-
 printed between two left-to-right marks (U+200E), so that the columns beside it keep their order.
 The marks take up no column. Other names, and messages, have none.
 
+**A name with right-to-left signs or digits, but no such letter, gets no marks.** So with names like
+`"١"` (an Arabic 1) or `"؟"`, a viewer can swap two names in the schedule, or reverse the figures
+after one. Adding a right-to-left letter to the name avoids that.
+
 ## Mistakes
 
 A mistake stops the run before any figure is printed:
