@@ -65,6 +65,11 @@ test "a missing file or a wrong option exits with 2" with scenarios {
   with_tool(() => {
     expect run_command("x")
       == CommandResult { exit_code: 2, stderr: "panelload: \"x\": no such file or folder\n" }
+    expect run_command("--amps missing.panels") == CommandResult {
+      exit_code: 2,
+      stderr: "panelload: \"missing.panels\": no such file or folder\n",
+    }
+
     expect run_command("--fast").exit_code == 2
     expect run_command("--help").stdout.contains("usage")
   })
@@ -677,4 +682,167 @@ test "percentages are exact in tiers too, and only the total is rounded" with sc
                                      reduced      0    667          0        667
     """
   expect_report("", input, report)
+}
+
+test "sizes and percentages are formulas, and a panel may be written above the one that feeds it"
+    with scenarios {
+  input = """
+    let area = 85
+    let general = max(area * 33 VA, 2.5 kVA)
+    panel "Plant room" \{
+      load pumps 900 VA / 0.9 on A B C
+      load lighting min(general, 100 VA / 0.9) on C
+    }
+    panel Main \{
+      load lighting 4 * general on A B
+      feed "Plant room"
+    }
+    category pumps at 100% + 25%
+    category lighting \{
+      first 3 kVA at 100%
+      next 7 kVA at 35%
+      rest at 25%
+    }
+    """
+  report = """
+    Feeder to Main, from the supply  VA           A      B    C   Total
+      pumps                          raw        334    333  333   1,000
+                                     reduced    418    416  416   1,250
+      lighting                       raw      5,610  5,610  112  11,332
+                                     reduced  2,863  2,863   57   5,783
+      ALL LOADS                      raw      5,944  5,943  445  12,332
+                                     reduced  3,281  3,279  473   7,033
+
+    Feeder to Plant room, from Main  VA           A      B    C   Total
+      pumps                          raw        334    333  333   1,000
+                                     reduced    418    416  416   1,250
+      lighting                       raw          0      0  112     112
+                                     reduced      0      0  112     112
+      ALL LOADS                      raw        334    333  445   1,112
+                                     reduced    418    416  528   1,362
+    """
+  expect_report("", input, report)
+}
+
+test "a cycle may pass through a panel that's written in place" with scenarios {
+  input = """
+    panel Main \{ feed Riser }
+    panel Riser \{
+      panel Flat \{
+        feed Main
+      }
+    }
+    """
+  with_tool(() => {
+    expect run_command("", input: input) == CommandResult {
+      exit_code: 1,
+      stderr: "<stdin>:4: panel 'Main' contains itself: Main > Riser > Flat > Main\n"
+        + "  4 | feed Main\n",
+    }
+  })
+}
+
+test "a second feeder to a panel stops the run, and both lines are named" with scenarios {
+  input = """
+    category heat at 100%
+    panel East \{ feed Kitchen }
+    panel West \{ feed Kitchen }
+    panel Kitchen \{ load heat 9 kVA on A B C }
+    """
+  with_tool(() => {
+    write_file("shop.panels", input)
+    expect run_command("shop.panels") == CommandResult {
+      exit_code: 1,
+      stderr: "shop.panels:3: panel 'Kitchen' already has a feeder, on line 2\n"
+        + "  3 | panel West \{ feed Kitchen }\n",
+    }
+  })
+}
+
+test "one file may mix line endings, and ways of typing an accent" with scenarios {
+  input = "\u{feff}category heat at 75%\r\npanel Main \{ feed Ku\u{308}che }\r\n# the oven\r"
+    + "panel K\u{fc}che \{ load heat 4 kVA on A C }\r\n"
+  report = """
+    Feeder to Main, from the supply  VA           A  B      C  Total
+      heat                           raw      2,000  0  2,000  4,000
+                                     reduced  1,500  0  1,500  3,000
+      ALL LOADS                      raw      2,000  0  2,000  4,000
+                                     reduced  1,500  0  1,500  3,000
+
+    Feeder to Küche, from Main       VA           A  B      C  Total
+      heat                           raw      2,000  0  2,000  4,000
+                                     reduced  1,500  0  1,500  3,000
+      ALL LOADS                      raw      2,000  0  2,000  4,000
+                                     reduced  1,500  0  1,500  3,000
+    """
+  with_tool(() => {
+    expect run_command("-", input: input) == CommandResult { stdout: "{report}\n" }
+  })
+}
+
+test "a tie for a tenth goes to the earlier phase, and a raised total hands none on"
+    with scenarios {
+  input = """
+    category heat at 95%
+    category motors at 100.1%
+    panel Tie \{
+      load heat 40 VA on A
+      load heat 2120 VA on B C
+    }
+    panel Raised \{
+      load motors 1040 VA on A
+      load motors 2040 VA on B
+    }
+    """
+  report = """
+    Feeder to Tie, from the supply     kVA        A    B    C  Total
+      heat                             raw      0.0  1.1  1.1    2.2
+                                       reduced  0.0  1.1  1.0    2.1
+      ALL LOADS                        raw      0.0  1.1  1.1    2.2
+                                       reduced  0.0  1.1  1.0    2.1
+
+    Feeder to Raised, from the supply  kVA        A    B    C  Total
+      motors                           raw      1.1  2.0  0.0    3.1
+                                       reduced  1.0  2.1  0.0    3.1
+      ALL LOADS                        raw      1.1  2.0  0.0    3.1
+                                       reduced  1.0  2.1  0.0    3.1
+    """
+  expect_report("--kva", input, report)
+}
+
+test "a name with right-to-left digits has marks only if it has such a letter too" with scenarios {
+  (digit, lettered) = ("\u{661}", "\u{644}\u{662}")
+  input = """
+    supply Main at 400/230 V
+    category heat at 100%
+    panel Main \{
+      panel "{digit}" \{ load heat 2300 VA on A }
+      panel "{lettered}" \{ load heat 4600 VA on B }
+    }
+    """
+  schedule = """
+    Feeder to  From        Volts       A     B    C  Needs  Rating  Status
+    Main       the supply  400/230  10.0  20.0  0.0   20.0       -  unrated
+    @          Main        400/230  10.0   0.0  0.0   10.0       -  unrated
+    $$         Main        400/230   0.0  20.0  0.0   20.0       -  unrated
+    """
+  marked = schedule.replace("@", digit).replace("$$", "\u{200e}{lettered}\u{200e}")
+  expect_schedule(input, exit_code: 0, marked)
+}
+
+test "a percentage without its sign stops the run" with scenarios {
+  input = """
+    category lighting \{
+      first 3 kVA at 100%
+      rest at 35
+    }
+    panel Main \{ load lighting 5 kVA on A }
+    """
+  with_tool(() => {
+    expect run_command("", input: input) == CommandResult {
+      exit_code: 1,
+      stderr: "<stdin>:3: expected a percentage, such as 35%, but found a plain number\n"
+        + "  3 | rest at 35\n",
+    }
+  })
 }
