@@ -7,11 +7,12 @@ import big { Integer }
 import ./building { Category, Load, Panel, Voltages }
 import ./feeders { Feeder, Row, is_right_feeder, raw_below, whole_below }
 import ./phases { PerPhase, Phase }
+import ./units { TenthsOfAmpere, Va }
 
 part proofs/currents
 
 // What a feeder carries and what it needs, in tenths of an ampere.
-pub data Currents { tenths: PerPhase, needs: Size, subfeeders: List<Currents> }
+pub data Currents { tenths: PerPhase<TenthsOfAmpere>, needs: Size, subfeeders: List<Currents> }
 
 // A raw current on each phase, in parts. The largest wouldn't fit in a PerPhase.
 data Parts { a: Int = 0, b: Int = 0, c: Int = 0 }
@@ -80,7 +81,7 @@ pub spec fn is_rounded_up(tenths: Int, current: [Term], voltages: Voltages) -> B
 
 // Each phase has its exact current, rounded up to a tenth of an ampere.
 pub spec fn are_right_tenths(
-  tenths: PerPhase,
+  tenths: PerPhase<TenthsOfAmpere>,
   panel: Panel,
   categories: [Category],
   voltages: Voltages,
@@ -91,7 +92,7 @@ pub spec fn are_right_tenths(
 }
 
 // Whether `needs` is the largest of a feeder's currents and its subfeeders' needs.
-pub spec fn is_largest(needs: Int, tenths: PerPhase, below: [Size]) -> Bool {
+pub spec fn is_largest(needs: Int, tenths: PerPhase<TenthsOfAmpere>, below: [Size]) -> Bool {
   needs >= tenths.a
     and needs >= tenths.b
     and needs >= tenths.c
@@ -120,7 +121,7 @@ pub spec fn are_right_currents(
 // `feeder` has the report's figures for the main panel `panel`.
 pub fn calculate(
   panel: Panel,
-  feeder: Feeder,
+  feeder: Feeder<Va>,
   categories: [Category],
   voltages: Voltages,
 ) -> Currents {
@@ -130,7 +131,7 @@ pub fn calculate(
   draw(panel, feeder, categories, voltages).currents
 }
 
-fn draw(panel: Panel, feeder: Feeder, categories: [Category], voltages: Voltages) -> Drawn {
+fn draw(panel: Panel, feeder: Feeder<Va>, categories: [Category], voltages: Voltages) -> Drawn {
   proved require is_right_feeder(feeder, panel, categories)
   claim are_right_currents(result.currents, panel, categories, voltages)
   claim result.raw.size == categories.size
@@ -149,7 +150,7 @@ fn draw(panel: Panel, feeder: Feeder, categories: [Category], voltages: Voltages
   }
 
   proof rows_give_the_terms(feeder.rows, raw, panel, categories, voltages)
-  tenths = PerPhase {
+  tenths = PerPhase<TenthsOfAmpere> {
     a: reduce(raw, :a, feeder.rows, voltages),
     b: reduce(raw, :b, feeder.rows, voltages),
     c: reduce(raw, :c, feeder.rows, voltages),
@@ -195,7 +196,7 @@ fn combine(left: [Parts], right: [Parts]) -> List<Parts> {
 // Scales each category's raw current by its row's reduced total over its raw total, adds them
 // exactly, and rounds up to tenths of an ampere. The sum isn't a Fraction, since putting it in
 // lowest terms at each step would be very slow with many categories.
-fn reduce(raw: [Parts], phase: Phase, rows: [Row], voltages: Voltages) -> Size {
+fn reduce(raw: [Parts], phase: Phase, rows: [Row<Va>], voltages: Voltages) -> Size {
   claim is_rounded_up(result, terms_of_rows(rows, raw, phase), voltages)
 
   var numerator = Integer.from_int(0), denominator = Integer.from_int(1)
@@ -216,7 +217,7 @@ fn reduce(raw: [Parts], phase: Phase, rows: [Row], voltages: Voltages) -> Size {
 }
 
 // A reduction can leave a feeder's phases below those of a feeder that it supplies.
-fn largest_need(tenths: PerPhase, subfeeders: [Currents]) -> Size {
+fn largest_need(tenths: PerPhase<TenthsOfAmpere>, subfeeders: [Currents]) -> Size {
   claim is_largest(result, tenths, subfeeders.map(below => below.needs))
 
   var needs = max(tenths.a, max(tenths.b, tenths.c))

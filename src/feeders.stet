@@ -1,19 +1,18 @@
 // Works out the raw and the reduced load on every feeder.
 //
-// Only raw loads are passed up from a panel to the one that feeds it. They're kept in sixths of a
-// volt-ampere, so that a load divides exactly among one, two or three phases.
+// Only raw loads are passed up from a panel to the one that feeds it.
 import ./building { Building, Category, Load, Panel }
 import ./demand { Factor, Power, is_reduction }
 import ./phases { PerPhase, Phase, is_fair_split }
+import ./units { SixthsOfVa, Va }
 
 part proofs/feeders
 
-// One category's load on a feeder, in whole volt-amperes, or after `kva.convert` in tenths of a
-// kVA. `category` is as in a Load.
-pub data Row { category: Size, raw: PerPhase, reduced: PerPhase }
+// One category's load on a feeder. `category` is as in a Load.
+pub data Row<Unit> { category: Size, raw: PerPhase<Unit>, reduced: PerPhase<Unit> }
 
 // The cable that supplies a panel. It has a row for each category that has any load below it.
-pub data Feeder { panel: Text, rows: List<Row>, subfeeders: List<Feeder> }
+pub data Feeder<Unit> { panel: Text, rows: List<Row<Unit>>, subfeeders: List<Feeder<Unit>> }
 
 // The combined size of a category's loads, in a panel and in all the panels below it.
 pub spec fn raw_below(panel: Panel, category: Int) -> Int {
@@ -41,7 +40,7 @@ pub spec fn sixths_below(panel: Panel, category: Int, phase: Phase) -> Int {
 
 // A row's raw figures add up to the raw load below the panel, and each is less than 1 VA from its
 // phase's exact load. Its reduced figures are a fair split of what the factor makes of that total.
-pub spec fn is_right_row(row: Row, panel: Panel, factor: Factor) -> Bool {
+pub spec fn is_right_row(row: Row<Va>, panel: Panel, factor: Factor) -> Bool {
   total = raw_below(panel, row.category)
   reduced = row.reduced.a + row.reduced.b + row.reduced.c
   row.raw.a + row.raw.b + row.raw.c == total
@@ -53,7 +52,7 @@ pub spec fn is_right_row(row: Row, panel: Panel, factor: Factor) -> Bool {
 }
 
 // Each category that has any load below the panel has one row, and that row is right.
-pub spec fn are_right_rows(rows: [Row], panel: Panel, categories: [Category]) -> Bool {
+pub spec fn are_right_rows(rows: [Row<Va>], panel: Panel, categories: [Category]) -> Bool {
   rows.map(row => row.category)
       == range_list(0, categories.size).filter(category => raw_below(panel, category) > 0)
     and every row in rows {
@@ -62,7 +61,7 @@ pub spec fn are_right_rows(rows: [Row], panel: Panel, categories: [Category]) ->
 }
 
 // The rows are right for this panel, and so on for every panel below it.
-pub spec fn is_right_feeder(feeder: Feeder, panel: Panel, categories: [Category]) -> Bool {
+pub spec fn is_right_feeder(feeder: Feeder<Va>, panel: Panel, categories: [Category]) -> Bool {
   feeder.panel == panel.name
     and are_right_rows(feeder.rows, panel, categories)
     and feeder.subfeeders.size == panel.subpanels.size
@@ -74,9 +73,9 @@ pub spec fn is_right_feeder(feeder: Feeder, panel: Panel, categories: [Category]
 // In no category is a feeder's reduced whole less than that of a feeder that it supplies.
 pub proof fn a_feeder_covers_its_subfeeder(
   panel: Panel,
-  row: Row,
+  row: Row<Va>,
   subpanel: Panel,
-  subrow: Row,
+  subrow: Row<Va>,
   factor: Factor,
 ) {
   require panel.subpanels.has(subpanel) and row.category == subrow.category
@@ -94,19 +93,19 @@ pub proof fn a_feeder_covers_its_subfeeder(
 }
 
 // The figure in the Total column of a feeder's reduced ALL LOADS.
-pub spec fn reduced_total(feeder: Feeder) -> Int {
+pub spec fn reduced_total<Unit>(feeder: Feeder<Unit>) -> Int {
   feeder.rows.sum(row => row.reduced.a + row.reduced.b + row.reduced.c)
 }
 
 // No feeder from this one down has a smaller reduced total than a feeder that it supplies.
-pub spec fn covers_all_below(feeder: Feeder) -> Bool {
+pub spec fn covers_all_below<Unit>(feeder: Feeder<Unit>) -> Bool {
   every subfeeder in feeder.subfeeders {
     reduced_total(feeder) >= reduced_total(subfeeder) and covers_all_below(subfeeder)
   }
 }
 
 // Returns the feeder of each main panel.
-pub fn calculate(building: Building) -> List<Feeder> {
+pub fn calculate(building: Building) -> List<Feeder<Va>> {
   claim result.size == building.main_panels.size
   claim every at, panel in building.main_panels {
     is_right_feeder(result[at], panel, building.categories)
@@ -122,15 +121,15 @@ pub fn calculate(building: Building) -> List<Feeder> {
   feeders
 }
 
-// A feeder, and the raw load that it passes upward: sixths of a volt-ampere for each category.
-data Fed { feeder: Feeder, sixths: List<PerPhase> }
+// A feeder, and the raw load that it passes upward for each category.
+data Fed { feeder: Feeder<Va>, sixths: List<PerPhase<SixthsOfVa>> }
 
 fn feed(panel: Panel, categories: [Category]) -> Fed {
   claim is_right_feeder(result.feeder, panel, categories)
   claim result.sixths.size == categories.size
   claim every category, sixths in result.sixths { is_load_below(sixths, panel, category) }
 
-  var sixths = add_up(panel.loads, categories.size), subfeeders = List<Feeder>()
+  var sixths = add_up(panel.loads, categories.size), subfeeders = List<Feeder<Va>>()
   for at, subpanel in panel.subpanels {
     invariant sixths.size == categories.size and subfeeders.size == at
     invariant every category, sum in sixths {
@@ -147,11 +146,11 @@ fn feed(panel: Panel, categories: [Category]) -> Fed {
   Fed { feeder: Feeder { panel: panel.name, rows, subfeeders }, sixths }
 }
 
-fn add_up(loads: [Load], category_count: Size) -> List<PerPhase> {
+fn add_up(loads: [Load], category_count: Size) -> List<PerPhase<SixthsOfVa>> {
   claim result.size == category_count
   claim every category, sum in result { is_sum(sum, loads, [], category) }
 
-  var sixths = List.filled(category_count, PerPhase {})
+  var sixths = List.filled(category_count, PerPhase<SixthsOfVa> {})
   for at, load in loads {
     invariant every category, sum in sixths { is_sum(sum, loads[..at], [], category) }
 
@@ -161,8 +160,8 @@ fn add_up(loads: [Load], category_count: Size) -> List<PerPhase> {
   sixths
 }
 
-// Divides a load equally among its phases, in sixths of a volt-ampere.
-fn spread(load: Load) -> PerPhase {
+// Divides a load equally among its phases.
+fn spread(load: Load) -> PerPhase<SixthsOfVa> {
   claim result.a == sixths_of(load, load.category, :a)
   claim result.b == sixths_of(load, load.category, :b)
   claim result.c == sixths_of(load, load.category, :c)
@@ -172,16 +171,19 @@ fn spread(load: Load) -> PerPhase {
   PerPhase { a: part * Int(wired.a), b: part * Int(wired.b), c: part * Int(wired.c) }
 }
 
-fn combine(left: [PerPhase], right: [PerPhase]) -> List<PerPhase> {
+fn combine(
+  left: [PerPhase<SixthsOfVa>],
+  right: [PerPhase<SixthsOfVa>],
+) -> List<PerPhase<SixthsOfVa>> {
   List.filled_by(left.size, category => left[category].plus(right[category]))
 }
 
-fn make_rows(sixths: [PerPhase], categories: [Category]) -> List<Row> {
+fn make_rows(sixths: [PerPhase<SixthsOfVa>], categories: [Category]) -> List<Row<Va>> {
   claim result.map(row => row.category)
     == range_list(0, sixths.size).filter(category => is_loaded(sixths[category]))
   claim every row in result { is_row_from(row, sixths, categories) }
 
-  var rows = List<Row>()
+  var rows = List<Row<Va>>()
   for category, load in sixths {
     if load.total() > 0 {
       rows.push(make_row(category, load, categories[category].factor))
@@ -192,7 +194,7 @@ fn make_rows(sixths: [PerPhase], categories: [Category]) -> List<Row> {
 }
 
 // The reduced whole is shared by the raw figures as they're printed, so that a reader can check it.
-fn make_row(category: Size, sixths: PerPhase, factor: Factor) -> Row {
+fn make_row(category: Size, sixths: PerPhase<SixthsOfVa>, factor: Factor) -> Row<Va> {
   claim result.category == category and is_row_for(result, sixths, factor)
 
   total: Power = sixths.total() / 6
@@ -201,21 +203,21 @@ fn make_row(category: Size, sixths: PerPhase, factor: Factor) -> Row {
 }
 
 // The raw load of all categories together.
-pub fn Feeder.raw(self) -> PerPhase {
+pub fn Feeder.raw(self) -> PerPhase<Unit> {
   claim every phase: Phase { result.on(phase) == @rows.sum(row => row.raw.on(phase)) }
 
   total_of(@rows.map(row => row.raw))
 }
 
 // The reduced load of all categories together, which is what the cable has to carry.
-pub fn Feeder.reduced(self) -> PerPhase {
+pub fn Feeder.reduced(self) -> PerPhase<Unit> {
   claim every phase: Phase { result.on(phase) == @rows.sum(row => row.reduced.on(phase)) }
   claim result.a + result.b + result.c == reduced_total(self)
 
   total_of(@rows.map(row => row.reduced))
 }
 
-fn total_of(amounts: [PerPhase]) -> PerPhase {
+fn total_of<Unit>(amounts: [PerPhase<Unit>]) -> PerPhase<Unit> {
   PerPhase {
     a: amounts.sum(amount => amount.a),
     b: amounts.sum(amount => amount.b),

@@ -19,7 +19,9 @@ fn outlets(power: Power, connection: Connection) -> Load { Load { category: 0, p
 
 fn motor(power: Power, connection: Connection) -> Load { Load { category: 1, power, connection } }
 
-fn feeder_of(panel: Panel) -> Feeder { calculate(Building { categories, main_panels: [panel] })[0] }
+fn feeder_of(panel: Panel) -> Feeder<Va> {
+  calculate(Building { categories, main_panels: [panel] })[0]
+}
 
 test "a factor applies to the raw loads below, and not to their reduced subtotals" {
   floor = Panel { name: "Floor", loads: [outlets(30_000, on_a)] }

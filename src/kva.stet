@@ -2,6 +2,7 @@
 import ./building { Category, Panel }
 import ./feeders { Feeder, Row, covers_all_below, is_right_feeder, reduced_total, whole_below }
 import ./phases { PerPhase, Phase }
+import ./units { TenthsOfKva, Va }
 
 part proofs/kva
 
@@ -11,28 +12,28 @@ const tenth = 100  // in volt-amperes
 spec fn is_rounded_up(tenths: Int, load: Int) -> Bool { load <= 100 * tenths < load + 100 }
 
 // Whether the phases can all be rounded up, and still add up to the rounded total.
-spec fn can_round_all_up(load: PerPhase) -> Bool {
+spec fn can_round_all_up(load: PerPhase<Va>) -> Bool {
   tenths = (load.a + 99) / 100 + (load.b + 99) / 100 + (load.c + 99) / 100
   is_rounded_up(tenths, load.a + load.b + load.c)
 }
 
 // The phases add up to the total in VA, rounded up. None is more than 66 VA below its load, or more
 // than `excess` above it.
-spec fn is_near(tenths: PerPhase, load: PerPhase, excess: Int) -> Bool {
+spec fn is_near(tenths: PerPhase<TenthsOfKva>, load: PerPhase<Va>, excess: Int) -> Bool {
   is_rounded_up(tenths.a + tenths.b + tenths.c, load.a + load.b + load.c)
     and -66 <= 100 * tenths.a - load.a <= excess
     and -66 <= 100 * tenths.b - load.b <= excess
     and -66 <= 100 * tenths.c - load.c <= excess
 }
 
-spec fn is_near_row(shown: Row, row: Row) -> Bool {
+spec fn is_near_row(shown: Row<TenthsOfKva>, row: Row<Va>) -> Bool {
   shown.category == row.category
     and is_near(shown.raw, row.raw, 99)
     and is_near(shown.reduced, row.reduced, 165)
 }
 
 // Each row is near its figures in VA, and so on for every feeder below.
-spec fn is_near_feeder(shown: Feeder, feeder: Feeder) -> Bool {
+spec fn is_near_feeder(shown: Feeder<TenthsOfKva>, feeder: Feeder<Va>) -> Bool {
   shown.panel == feeder.panel
     and shown.rows.size == feeder.rows.size
     and (every at, row in feeder.rows { is_near_row(shown.rows[at], row) })
@@ -42,7 +43,7 @@ spec fn is_near_feeder(shown: Feeder, feeder: Feeder) -> Bool {
 
 // The same feeder, with its figures in tenths of a kVA. Only the categories' rows are rounded, so
 // ALL LOADS is the sum of the figures that are printed.
-pub fn convert(feeder: Feeder) -> Feeder {
+pub fn convert(feeder: Feeder<Va>) -> Feeder<TenthsOfKva> {
   claim is_near_feeder(result, feeder)
 
   Feeder {
@@ -52,7 +53,7 @@ pub fn convert(feeder: Feeder) -> Feeder {
   }
 }
 
-fn convert_row(row: Row) -> Row {
+fn convert_row(row: Row<Va>) -> Row<TenthsOfKva> {
   require is_convertible(row)
   claim is_near_row(result, row)
 
@@ -69,13 +70,17 @@ fn convert_row(row: Row) -> Row {
 
   raw = to_tenths(row.raw)
   reduced = to_tenths(row.reduced)
-  if row.reduced.total() > row.raw.total() { return Row { ..row, raw, reduced } }
-  Row { ..row, raw, reduced: keep_within(raw, reduced, row.reduced) }
+  if row.reduced.total() > row.raw.total() { return Row { category: row.category, raw, reduced } }
+  Row { category: row.category, raw, reduced: keep_within(raw, reduced, row.reduced) }
 }
 
 // A phase that's rounded down raw but up reduced hands that tenth to one that shows less than its
 // raw figure. The claim on `convert_row` shows that there's never a second tenth to hand over.
-fn keep_within(raw: PerPhase, reduced: PerPhase, reduced_load: PerPhase) -> PerPhase {
+fn keep_within(
+  raw: PerPhase<TenthsOfKva>,
+  reduced: PerPhase<TenthsOfKva>,
+  reduced_load: PerPhase<Va>,
+) -> PerPhase<TenthsOfKva> {
   giver = Phase.all.first_where(phase => reduced.on(phase) > raw.on(phase)) else return reduced
   takers = Phase.all.filter(phase => reduced.on(phase) < raw.on(phase))
   taker = takers.min_by(phase => tenth * reduced.on(phase) - reduced_load.on(phase))
@@ -90,7 +95,7 @@ fn keep_within(raw: PerPhase, reduced: PerPhase, reduced_load: PerPhase) -> PerP
 
 // In VA, a factor raises a phase only if it raises the total
 // (`phases.a_reduction_raises_no_phase`).
-fn is_convertible(row: Row) -> Bool {
+fn is_convertible(row: Row<Va>) -> Bool {
   row.reduced.total() > row.raw.total()
     or (row.reduced.a <= row.raw.a and row.reduced.b <= row.raw.b and row.reduced.c <= row.raw.c)
 }
@@ -99,7 +104,7 @@ fn is_convertible(row: Row) -> Bool {
 // with the most above a whole tenth go first, and a tie goes to the earlier phase.
 //
 // This isn't `phases.share`, which could move a figure that's already a whole number of tenths.
-fn to_tenths(load: PerPhase) -> PerPhase {
+fn to_tenths(load: PerPhase<Va>) -> PerPhase<TenthsOfKva> {
   claim is_rounded_up(result.a + result.b + result.c, load.a + load.b + load.c)
   claim if can_round_all_up(load) {
     every phase: Phase { is_rounded_up(result.on(phase), load.on(phase)) }
@@ -123,7 +128,7 @@ fn to_tenths(load: PerPhase) -> PerPhase {
 }
 
 // Whether the sum of some rows is no further from its figures in VA than that many rows can be.
-spec fn is_near_sum(shown: [PerPhase], loads: [PerPhase], excess: Int) -> Bool {
+spec fn is_near_sum(shown: [PerPhase<TenthsOfKva>], loads: [PerPhase<Va>], excess: Int) -> Bool {
   a = 100 * shown.sum(tenths => tenths.a) - loads.sum(load => load.a)
   b = 100 * shown.sum(tenths => tenths.b) - loads.sum(load => load.b)
   c = 100 * shown.sum(tenths => tenths.c) - loads.sum(load => load.c)
@@ -133,7 +138,7 @@ spec fn is_near_sum(shown: [PerPhase], loads: [PerPhase], excess: Int) -> Bool {
 }
 
 // How far ALL LOADS can be from its figures in VA, as README.md gives it.
-pub proof fn roundings_add_up(shown: [Row], rows: [Row]) {
+pub proof fn roundings_add_up(shown: [Row<TenthsOfKva>], rows: [Row<Va>]) {
   require shown.size == rows.size
   require every at, row in rows { is_near_row(shown[at], row) }
   claim is_near_sum(shown.map(row => row.raw), rows.map(row => row.raw), 99)
@@ -146,7 +151,7 @@ pub proof fn roundings_add_up(shown: [Row], rows: [Row]) {
 }
 
 // Totals keep their order in kVA, so in each category a feeder still covers those that it supplies.
-pub proof fn a_larger_total_never_shows_less(larger: Row, smaller: Row) {
+pub proof fn a_larger_total_never_shows_less(larger: Row<Va>, smaller: Row<Va>) {
   require larger.reduced.total() >= smaller.reduced.total()
   require is_convertible(larger), is_convertible(smaller)
   claim convert_row(larger).reduced.total() >= convert_row(smaller).reduced.total()
@@ -154,8 +159,8 @@ pub proof fn a_larger_total_never_shows_less(larger: Row, smaller: Row) {
 
 // So it does in ALL LOADS, though the two feeders may add up the roundings of different categories.
 pub proof fn feeders_still_cover(
-  shown: Feeder,
-  feeder: Feeder,
+  shown: Feeder<TenthsOfKva>,
+  feeder: Feeder<Va>,
   panel: Panel,
   categories: [Category],
 ) {

@@ -6,66 +6,74 @@ import ./feeders { Feeder }
 import ./kva
 import ./phases { PerPhase, Phase }
 import ./schedule { Entry }
+import ./units { TenthsOfKva, Va }
 
 type Cells = List<Text>
 
 const main_source: Str = "the supply"
 
-// What the report's figures are shown in.
-pub table Unit | symbol: Str {
-  va           | "VA"
-  kva          | "kVA"
+// What the user wants the report's figures in.
+pub type Unit = va | kva
+
+// How the report writes the figures of a unit.
+trait Written {
+  const symbol: Str
+  figure(amount: Size) -> Text
+}
+
+Va is Written {
+  symbol = "VA"
+  fn figure(amount: Size) -> Text { amount.with_commas() }
+}
+
+TenthsOfKva is Written {
+  symbol = "kVA"
+  fn figure(amount: Size) -> Text { with_one_decimal(amount) }
 }
 
 // Each feeder comes before the ones that it supplies.
-pub fn format(main_feeders: [Feeder], categories: [Category], unit: Unit) -> Text {
+pub fn format(main_feeders: [Feeder<Va>], categories: [Category], unit: Unit) -> Text {
   var rows = List<Cells>()
   for feeder in main_feeders {
     match unit {
-      :va => add_feeder(edit rows, feeder, main_source, categories, unit)
-      :kva => add_feeder(edit rows, kva.convert(feeder), main_source, categories, unit)
+      :va => add_feeder(edit rows, feeder, main_source, categories)
+      :kva => add_feeder(edit rows, kva.convert(feeder), main_source, categories)
     }
   }
 
   lay_out(rows, [:left, :left, :right, :right, :right, :right])
 }
 
-// The feeder's figures are already in whole VA or in tenths of a kVA, as `unit` says.
-fn add_feeder(
+fn add_feeder<U: Written>(
   edit rows: List<Cells>,
-  feeder: Feeder,
+  feeder: Feeder<U>,
   source: Str,
   categories: [Category],
-  unit: Unit,
 ) {
   if not rows.is_empty() { rows.push([]) }
   heading = "Feeder to {marked(feeder.panel)}, from {marked(source)}"
-  rows.push(cells(heading, unit.symbol, phase => phase.letter, "Total"))
+  rows.push(cells(heading, U.symbol, phase => phase.letter, "Total"))
   for row in feeder.rows {
-    add_loads(edit rows, marked(categories[row.category].name), row.raw, row.reduced, unit)
+    add_loads(edit rows, marked(categories[row.category].name), row.raw, row.reduced)
   }
 
-  add_loads(edit rows, "ALL LOADS", feeder.raw(), feeder.reduced(), unit)
+  add_loads(edit rows, "ALL LOADS", feeder.raw(), feeder.reduced())
 
-  for subfeeder in feeder.subfeeders {
-    add_feeder(edit rows, subfeeder, feeder.panel, categories, unit)
-  }
+  for subfeeder in feeder.subfeeders { add_feeder(edit rows, subfeeder, feeder.panel, categories) }
 }
 
-fn add_loads(edit rows: List<Cells>, label: Str, raw: PerPhase, reduced: PerPhase, unit: Unit) {
-  rows.push(figures("  {label}", "raw", raw, unit))
-  rows.push(figures("", "reduced", reduced, unit))
+fn add_loads<U: Written>(
+  edit rows: List<Cells>,
+  label: Str,
+  raw: PerPhase<U>,
+  reduced: PerPhase<U>,
+) {
+  rows.push(figures("  {label}", "raw", raw))
+  rows.push(figures("", "reduced", reduced))
 }
 
-fn figures(label: Str, kind: Str, load: PerPhase, unit: Unit) -> Cells {
-  cells(label, kind, phase => unit.figure(load.on(phase)), unit.figure(load.total()))
-}
-
-fn Unit.figure(self, amount: Size) -> Text {
-  match self {
-    :va => amount.with_commas()
-    :kva => with_one_decimal(amount)
-  }
+fn figures<U: Written>(label: Str, kind: Str, load: PerPhase<U>) -> Cells {
+  cells(label, kind, phase => U.figure(load.on(phase)), U.figure(load.total()))
 }
 
 fn cells(label: Str, kind: Str, on_phase: fn(Phase) -> Text, total: Str) -> Cells {

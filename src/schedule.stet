@@ -5,6 +5,7 @@ import ./currents {
 }
 import ./feeders
 import ./phases { PerPhase, Phase }
+import ./units { TenthsOfAmpere }
 
 part proofs/schedule
 
@@ -21,7 +22,7 @@ pub data Rating { amperes: Amperes?, status: Status }
 pub data Entry {
   panel: Text,
   voltages: Voltages,
-  tenths: PerPhase,
+  tenths: PerPhase<TenthsOfAmpere>,
   needs: Size,
   rating: Rating,
   subfeeders: List<Entry>,

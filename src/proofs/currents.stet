@@ -30,7 +30,7 @@ spec fn is_drawn_below(sum: Parts, panel: Panel, category: Int, voltages: Voltag
     and sum.c == parts_below(panel, category, :c, voltages)
 }
 
-spec fn term_of_row(row: Row, raw: [Parts], phase: Phase) -> Term {
+spec fn term_of_row(row: Row<Va>, raw: [Parts], phase: Phase) -> Term {
   parts = if row.category < raw.size { raw[row.category].on(phase) } else { 0 }
   Term {
     numerator: parts * (row.reduced.a + row.reduced.b + row.reduced.c),
@@ -38,13 +38,13 @@ spec fn term_of_row(row: Row, raw: [Parts], phase: Phase) -> Term {
   }
 }
 
-spec fn terms_of_rows(rows: [Row], raw: [Parts], phase: Phase) -> [Term] {
+spec fn terms_of_rows(rows: [Row<Va>], raw: [Parts], phase: Phase) -> [Term] {
   rows.map(row => term_of_row(row, raw, phase))
 }
 
 // The report's rows have just the totals that the terms are defined by.
 proof fn rows_give_the_terms(
-  rows: [Row],
+  rows: [Row<Va>],
   raw: [Parts],
   panel: Panel,
   categories: [Category],

@@ -6,21 +6,26 @@ spec fn sixths_in(loads: [Load], subpanels: [Panel], category: Int, phase: Phase
     + subpanels.sum(subpanel => sixths_below(subpanel, category, phase))
 }
 
-spec fn is_sum(sixths: PerPhase, loads: [Load], subpanels: [Panel], category: Int) -> Bool {
+spec fn is_sum(
+  sixths: PerPhase<SixthsOfVa>,
+  loads: [Load],
+  subpanels: [Panel],
+  category: Int,
+) -> Bool {
   sixths.a == sixths_in(loads, subpanels, category, :a)
     and sixths.b == sixths_in(loads, subpanels, category, :b)
     and sixths.c == sixths_in(loads, subpanels, category, :c)
 }
 
-spec fn is_load_below(sixths: PerPhase, panel: Panel, category: Int) -> Bool {
+spec fn is_load_below(sixths: PerPhase<SixthsOfVa>, panel: Panel, category: Int) -> Bool {
   sixths.a == sixths_below(panel, category, :a)
     and sixths.b == sixths_below(panel, category, :b)
     and sixths.c == sixths_below(panel, category, :c)
 }
 
-spec fn is_loaded(sixths: PerPhase) -> Bool { sixths.a + sixths.b + sixths.c > 0 }
+spec fn is_loaded(sixths: PerPhase<SixthsOfVa>) -> Bool { sixths.a + sixths.b + sixths.c > 0 }
 
-spec fn is_row_for(row: Row, sixths: PerPhase, factor: Factor) -> Bool {
+spec fn is_row_for(row: Row<Va>, sixths: PerPhase<SixthsOfVa>, factor: Factor) -> Bool {
   total = (sixths.a + sixths.b + sixths.c) / 6
   reduced = row.reduced.a + row.reduced.b + row.reduced.c
   is_fair_split(row.raw, total, sixths)
@@ -28,7 +33,7 @@ spec fn is_row_for(row: Row, sixths: PerPhase, factor: Factor) -> Bool {
     and is_fair_split(row.reduced, reduced, row.raw)
 }
 
-spec fn is_row_from(row: Row, sixths: [PerPhase], categories: [Category]) -> Bool {
+spec fn is_row_from(row: Row<Va>, sixths: [PerPhase<SixthsOfVa>], categories: [Category]) -> Bool {
   row.category < sixths.size
     and row.category < categories.size
     and is_row_for(row, sixths[row.category], categories[row.category].factor)
@@ -59,14 +64,19 @@ proof fn phases_hold_everything(panel: Panel, category: Int) {
   }
 }
 
-proof fn row_is_right(row: Row, sixths: PerPhase, panel: Panel, factor: Factor) {
+proof fn row_is_right(row: Row<Va>, sixths: PerPhase<SixthsOfVa>, panel: Panel, factor: Factor) {
   require is_load_below(sixths, panel, row.category), is_row_for(row, sixths, factor)
   claim is_right_row(row, panel, factor)
 
   phases_hold_everything(panel, row.category)
 }
 
-proof fn rows_are_right(rows: [Row], sixths: [PerPhase], panel: Panel, categories: [Category]) {
+proof fn rows_are_right(
+  rows: [Row<Va>],
+  sixths: [PerPhase<SixthsOfVa>],
+  panel: Panel,
+  categories: [Category],
+) {
   require sixths.size == categories.size
   require every category, sum in sixths { is_load_below(sum, panel, category) }
   require rows.map(row => row.category)
@@ -90,7 +100,7 @@ pub spec fn whole_below(panel: Panel, categories: [Category], category: Int) -> 
 }
 
 // Summing over every category makes two feeders comparable, though they have different rows.
-proof fn total_is_over_all_categories(feeder: Feeder, panel: Panel, categories: [Category]) {
+proof fn total_is_over_all_categories(feeder: Feeder<Va>, panel: Panel, categories: [Category]) {
   require are_right_rows(feeder.rows, panel, categories)
   claim reduced_total(feeder)
     == range_list(0, categories.size).sum(category => whole_below(panel, categories, category))
@@ -126,7 +136,7 @@ pub proof fn wholes_grow_upward(
   )
 }
 
-proof fn right_feeders_cover(feeder: Feeder, panel: Panel, categories: [Category]) {
+proof fn right_feeders_cover(feeder: Feeder<Va>, panel: Panel, categories: [Category]) {
   require is_right_feeder(feeder, panel, categories)
   claim covers_all_below(feeder)
 

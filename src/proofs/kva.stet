@@ -7,8 +7,8 @@ spec fn tenths_below(panel: Panel, categories: [Category], category: Int) -> Int
 }
 
 proof fn total_is_over_all_categories(
-  shown: Feeder,
-  feeder: Feeder,
+  shown: Feeder<TenthsOfKva>,
+  feeder: Feeder<Va>,
   panel: Panel,
   categories: [Category],
 ) {
