@@ -1,5 +1,64 @@
-// The terms and lemmas that connect the steps in kva.stet to its claims.
+// What follows from the claims in kva.stet, for ALL LOADS and from one feeder to the next.
 part of kva
+
+// Whether the sum of some rows is no further from its figures in VA than that many rows can be.
+spec fn is_near_sum(shown: [PerPhase<TenthsOfKva>], loads: [PerPhase<Va>], above: Int) -> Bool {
+  a = 100 * shown.sum(tenths => tenths.a) - loads.sum(load => load.a)
+  b = 100 * shown.sum(tenths => tenths.b) - loads.sum(load => load.b)
+  c = 100 * shown.sum(tenths => tenths.c) - loads.sum(load => load.c)
+  0 <= a + b + c <= most_above * loads.size
+    and -most_below * loads.size <= min(a, min(b, c))
+    and max(a, max(b, c)) <= above * loads.size
+}
+
+// How far ALL LOADS can be from its figures in VA, as README.md gives it.
+pub proof fn roundings_add_up(shown: [Row<TenthsOfKva>], rows: [Row<Va>]) {
+  require shown.size == rows.size
+  require every at, row in rows { is_near_row(shown[at], row) }
+  claim is_near_sum(shown.map(row => row.raw), rows.map(row => row.raw), most_above)
+  claim is_near_sum(
+    shown.map(row => row.reduced),
+    rows.map(row => row.reduced),
+    most_above_if_reduced,
+  )
+  decreases rows.size
+
+  if not rows.is_empty() {
+    roundings_add_up(shown[..shown.size - 1], rows[..rows.size - 1])
+  }
+}
+
+// Totals keep their order in kVA, so in each category a feeder still covers those that it supplies.
+pub proof fn a_larger_total_never_shows_less(larger: Row<Va>, smaller: Row<Va>) {
+  require larger.reduced.total() >= smaller.reduced.total()
+  require raises_phases_only_with_total(larger), raises_phases_only_with_total(smaller)
+  claim convert_row(larger).reduced.total() >= convert_row(smaller).reduced.total()
+}
+
+// So it does in ALL LOADS, though the two feeders may add up the roundings of different categories.
+pub proof fn feeders_still_cover(
+  shown: Feeder<TenthsOfKva>,
+  feeder: Feeder<Va>,
+  panel: Panel,
+  categories: [Category],
+) {
+  require is_right_feeder(feeder, panel, categories), is_near_feeder(shown, feeder)
+  claim covers_all_below(shown)
+
+  total_is_over_all_categories(shown, feeder, panel, categories)
+  prove every at, below in shown.subfeeders {
+    reduced_total(shown) >= reduced_total(below) and covers_all_below(below)
+  } by {
+    subpanel = panel.subpanels[at]
+    feeders_still_cover(below, feeder.subfeeders[at], subpanel, categories)
+    total_is_over_all_categories(below, feeder.subfeeders[at], subpanel, categories)
+    prove every category in 0..categories.size {
+      tenths_below(subpanel, categories, category) <= tenths_below(panel, categories, category)
+    } by {
+      feeders.wholes_grow_upward(panel, subpanel, categories, category)
+    }
+  }
+}
 
 // A category's reduced whole on a panel's feeder in tenths, whether or not it has a row there.
 spec fn tenths_below(panel: Panel, categories: [Category], category: Int) -> Int {
