@@ -115,7 +115,8 @@ pub fn calculate(building: Building) -> List<Feeder<Va>> {
 
   feeders = building.main_panels.map(panel => feed(panel, building.categories).feeder)
   prove every at, feeder in feeders { covers_all_below(feeder) } by {
-    right_feeders_cover(feeder, building.main_panels[at], building.categories)
+    right_feeders_show_wholes(feeder, building.main_panels[at], building.categories)
+    wholes_cover_all_below(feeder, building.main_panels[at], building.categories, 1)
   }
 
   feeders

@@ -1,6 +1,6 @@
 // Rounds the report's figures to tenths of a kVA.
 import ./building { Category, Panel }
-import ./feeders { Feeder, Row, covers_all_below, is_right_feeder, reduced_total, whole_below }
+import ./feeders { Feeder, Row, covers_all_below, is_right_feeder, shows_wholes, whole_below }
 import ./phases { PerPhase, Phase }
 import ./units { TenthsOfKva, Va }
 

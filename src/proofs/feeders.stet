@@ -99,58 +99,97 @@ pub spec fn whole_below(panel: Panel, categories: [Category], category: Int) -> 
   demand.reduction(categories[category].factor, raw_below(panel, category))
 }
 
-// Summing over every category makes two feeders comparable, though they have different rows.
-proof fn total_is_over_all_categories(feeder: Feeder<Va>, panel: Panel, categories: [Category]) {
-  require are_right_rows(feeder.rows, panel, categories)
-  claim reduced_total(feeder)
-    == range_list(0, categories.size).sum(category => whole_below(panel, categories, category))
+// The size in VA of the unit that's shown. With it, one proof serves the report in VA and in kVA.
+type Step = Int where it >= 1
+
+// A category's reduced whole in steps, rounded up.
+spec fn steps_below(panel: Panel, categories: [Category], category: Int, step: Step) -> Int {
+  (whole_below(panel, categories, category) + step - 1) / step
+}
+
+// From this feeder down, each category that has any load has a row, whose reduced total is its
+// whole in steps.
+pub spec fn shows_wholes<Unit>(
+  feeder: Feeder<Unit>,
+  panel: Panel,
+  categories: [Category],
+  step: Step,
+) -> Bool {
+  feeder.rows.map(row => row.category)
+      == range_list(0, categories.size).filter(category => raw_below(panel, category) > 0)
+    and (every row in feeder.rows {
+      row.reduced.a + row.reduced.b + row.reduced.c
+        == steps_below(panel, categories, row.category, step)
+    })
+    and feeder.subfeeders.size == panel.subpanels.size
+    and every at, subpanel in panel.subpanels {
+      shows_wholes(feeder.subfeeders[at], subpanel, categories, step)
+    }
+}
+
+proof fn right_feeders_show_wholes(feeder: Feeder<Va>, panel: Panel, categories: [Category]) {
+  require is_right_feeder(feeder, panel, categories)
+  claim shows_wholes(feeder, panel, categories, 1)
 
   prove every row in feeder.rows {
     row.reduced.a + row.reduced.b + row.reduced.c == whole_below(panel, categories, row.category)
   }
 
-  filter_sum(
-    range_list(0, categories.size),
-    category => raw_below(panel, category) > 0,
-    category => whole_below(panel, categories, category),
-  )
-  prove every category in 0..categories.size {
-    raw_below(panel, category) > 0 or whole_below(panel, categories, category) == 0
+  prove every at, subpanel in panel.subpanels {
+    shows_wholes(feeder.subfeeders[at], subpanel, categories, 1)
+  } by {
+    right_feeders_show_wholes(feeder.subfeeders[at], subpanel, categories)
   }
 }
 
-pub proof fn wholes_grow_upward(
+// Summing over every category makes two feeders comparable, though they have different rows.
+proof fn total_is_over_all_categories<Unit>(
+  feeder: Feeder<Unit>,
   panel: Panel,
-  subpanel: Panel,
   categories: [Category],
-  category: Int,
+  step: Step,
 ) {
-  require panel.subpanels.has(subpanel), 0 <= category < categories.size
-  claim whole_below(subpanel, categories, category) <= whole_below(panel, categories, category)
+  require shows_wholes(feeder, panel, categories, step)
+  claim reduced_total(feeder) == range_list(0, categories.size)
+    .sum(category => steps_below(panel, categories, category, step))
 
-  // A panel's raw total includes its subpanel's, and the larger total counts no less.
-  demand.more_load_never_counts_less(
-    categories[category].factor,
-    raw_below(subpanel, category),
-    raw_below(panel, category),
+  filter_sum(
+    range_list(0, categories.size),
+    category => raw_below(panel, category) > 0,
+    category => steps_below(panel, categories, category, step),
   )
+  prove every category in 0..categories.size {
+    raw_below(panel, category) > 0 or steps_below(panel, categories, category, step) == 0
+  }
 }
 
-proof fn right_feeders_cover(feeder: Feeder<Va>, panel: Panel, categories: [Category]) {
-  require is_right_feeder(feeder, panel, categories)
+pub proof fn wholes_cover_all_below<Unit>(
+  feeder: Feeder<Unit>,
+  panel: Panel,
+  categories: [Category],
+  step: Step,
+) {
+  require shows_wholes(feeder, panel, categories, step)
   claim covers_all_below(feeder)
 
-  total_is_over_all_categories(feeder, panel, categories)
+  total_is_over_all_categories(feeder, panel, categories, step)
   prove every at, subfeeder in feeder.subfeeders {
     reduced_total(feeder) >= reduced_total(subfeeder) and covers_all_below(subfeeder)
   } by {
     subpanel = panel.subpanels[at]
-    right_feeders_cover(subfeeder, subpanel, categories)
-    total_is_over_all_categories(subfeeder, subpanel, categories)
+    wholes_cover_all_below(subfeeder, subpanel, categories, step)
+    total_is_over_all_categories(subfeeder, subpanel, categories, step)
     prove every category in 0..categories.size {
-      whole_below(subpanel, categories, category) <= whole_below(panel, categories, category)
+      steps_below(subpanel, categories, category, step)
+        <= steps_below(panel, categories, category, step)
     } by {
-      wholes_grow_upward(panel, subpanel, categories, category)
+      // A panel's raw total includes its subpanel's, and the larger total counts no less.
+      demand.more_load_never_counts_less(
+        categories[category].factor,
+        raw_below(subpanel, category),
+        raw_below(panel, category),
+      )
+      prove whole_below(subpanel, categories, category) <= whole_below(panel, categories, category)
     }
   }
 }

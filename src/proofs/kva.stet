@@ -45,52 +45,27 @@ pub proof fn feeders_still_cover(
   require is_right_feeder(feeder, panel, categories), is_near_feeder(shown, feeder)
   claim covers_all_below(shown)
 
-  total_is_over_all_categories(shown, feeder, panel, categories)
-  prove every at, below in shown.subfeeders {
-    reduced_total(shown) >= reduced_total(below) and covers_all_below(below)
-  } by {
-    subpanel = panel.subpanels[at]
-    feeders_still_cover(below, feeder.subfeeders[at], subpanel, categories)
-    total_is_over_all_categories(below, feeder.subfeeders[at], subpanel, categories)
-    prove every category in 0..categories.size {
-      tenths_below(subpanel, categories, category) <= tenths_below(panel, categories, category)
-    } by {
-      feeders.wholes_grow_upward(panel, subpanel, categories, category)
-    }
-  }
+  near_feeders_show_wholes(shown, feeder, panel, categories)
+  feeders.wholes_cover_all_below(shown, panel, categories, 100)
 }
 
-// A category's reduced whole on a panel's feeder in tenths, whether or not it has a row there.
-spec fn tenths_below(panel: Panel, categories: [Category], category: Int) -> Int {
-  (whole_below(panel, categories, category) + 99) / 100
-}
-
-proof fn total_is_over_all_categories(
+proof fn near_feeders_show_wholes(
   shown: Feeder<TenthsOfKva>,
   feeder: Feeder<Va>,
   panel: Panel,
   categories: [Category],
 ) {
-  require feeders.are_right_rows(feeder.rows, panel, categories), is_near_feeder(shown, feeder)
-  claim reduced_total(shown)
-    == range_list(0, categories.size).sum(category => tenths_below(panel, categories, category))
+  require is_right_feeder(feeder, panel, categories), is_near_feeder(shown, feeder)
+  claim shows_wholes(shown, panel, categories, 100)
 
   prove every row in feeder.rows {
     row.reduced.a + row.reduced.b + row.reduced.c == whole_below(panel, categories, row.category)
   }
 
-  prove every row in shown.rows {
-    row.reduced.a + row.reduced.b + row.reduced.c == tenths_below(panel, categories, row.category)
-  }
-
   prove shown.rows.map(row => row.category) == feeder.rows.map(row => row.category)
-
-  filter_sum(
-    range_list(0, categories.size),
-    category => feeders.raw_below(panel, category) > 0,
-    category => tenths_below(panel, categories, category),
-  )
-  prove every category in 0..categories.size {
-    feeders.raw_below(panel, category) > 0 or tenths_below(panel, categories, category) == 0
+  prove every at, subpanel in panel.subpanels {
+    shows_wholes(shown.subfeeders[at], subpanel, categories, 100)
+  } by {
+    near_feeders_show_wholes(shown.subfeeders[at], feeder.subfeeders[at], subpanel, categories)
   }
 }
