@@ -254,7 +254,6 @@ fn refuse_cycles(description: Description, links: [List<Link>]) {
     rank(order, panel_named(description, feed.subpanel)) < rank(order, feed.panel)
   } by {
     link_of(feed, links, description)
-    prove edges.has((feed.panel, panel_named(description, feed.subpanel)))
     prove feeding.has_edge(feed.panel, u32.wrap(panel_named(description, feed.subpanel)))
     prove rank(order, feed.panel) < order.size
     prove feeding.all_successors_in(feed.panel, order, rank(order, feed.panel))

@@ -131,10 +131,6 @@ proof fn right_feeders_show_wholes(feeder: Feeder<Va>, panel: Panel, categories:
   require is_right_feeder(feeder, panel, categories)
   claim shows_wholes(feeder, panel, categories, 1)
 
-  prove every row in feeder.rows {
-    row.reduced.a + row.reduced.b + row.reduced.c == whole_below(panel, categories, row.category)
-  }
-
   prove every at, subpanel in panel.subpanels {
     shows_wholes(feeder.subfeeders[at], subpanel, categories, 1)
   } by {
@@ -189,7 +185,6 @@ pub proof fn wholes_cover_all_below<Unit>(
         raw_below(subpanel, category),
         raw_below(panel, category),
       )
-      prove whole_below(subpanel, categories, category) <= whole_below(panel, categories, category)
     }
   }
 }

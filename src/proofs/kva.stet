@@ -62,7 +62,6 @@ proof fn near_feeders_show_wholes(
     row.reduced.a + row.reduced.b + row.reduced.c == whole_below(panel, categories, row.category)
   }
 
-  prove shown.rows.map(row => row.category) == feeder.rows.map(row => row.category)
   prove every at, subpanel in panel.subpanels {
     shows_wholes(shown.subfeeders[at], subpanel, categories, 100)
   } by {

@@ -44,7 +44,6 @@ proof fn an_unfed_panel_is_only_a_root(panel: Panel, description: Description, n
   require is_as_written(panel, description), not is_fed(description, name)
   claim times_in(panel, name) == Int(panel.name == name)
 
-  subpanels_are_the_feeds(panel, description, name)
   prove every subpanel in panel.subpanels {
     times_in(subpanel, name) == Int(subpanel.name == name)
   } by {

@@ -153,5 +153,4 @@ proof fn a_ring_is_a_cycle(
 
   next = around(at, 1, ring.size)
   a_ring_leads_down(ring, lines, next, ring.size - 1, links, description)
-  prove every link in links[ring[at]] { is_link_of(link, ring[at], description) }
 }
