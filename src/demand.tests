@@ -1,4 +1,4 @@
-import ./rates { percent }
+import ./helpers { percent }
 
 const lighting = Factor(
   [Tier { up_to: 3_000, rate: percent(100) }, Tier { up_to: 120_000, rate: percent(35) }],

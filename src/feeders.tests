@@ -1,6 +1,6 @@
 import ./building { Connection }
 import ./demand { Tier }
-import ./rates { percent }
+import ./helpers { percent }
 
 // The first 10 kVA of outlets count in full and the rest at half. Motors count in full.
 const categories: List<Category> = [

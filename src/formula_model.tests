@@ -1,7 +1,8 @@
 // Writes out generated formulas, works them out in a plain way, and compares what the parser reads.
 // The model calls nothing of the program's.
 import big { Integer }
-import ./parser
+import ./helpers { mistake_in, problem_with }
+import ./parser { parse }
 
 pub type Kind = number | percentage | power
 pub type Sign = plus | minus | times | over
@@ -199,11 +200,6 @@ fn call(function: Str, arguments: [Written]) -> Written {
 const largest_power = 1_000_000_000_000
 const largest_rate = 100
 
-fn refusal_of(text: Str) -> Text {
-  _ = parser.parse(text) catch mistake { return mistake.message }
-  "none"
-}
-
 fn expected_refusal(written: Written, too_large: Str) -> Text {
   value = written.value else return "can't divide by zero"
   if value.top.negative { "this works out to less than zero" } else { too_large }
@@ -215,9 +211,9 @@ test "a load's size is its formula's exact value, rounded up to a whole VA" (for
   size = formula.write(:power, "k")
   text = "{size.lets}panel P \{ load c {size.text} on A }"
   if size.value?.steps_up(1, largest_power) is some(power) {
-    expect parser.parse(text).loads[0].power == power
+    expect parse(text).loads[0].power == power
   } else {
-    expect refusal_of(text) == expected_refusal(size, power_too_large)
+    expect mistake_in(parse, text)?.message == expected_refusal(size, power_too_large)
   }
 }
 
@@ -228,7 +224,7 @@ test "min and max compare negative values too" (formula: Formula) {
   other = join(zero, :minus, formula.first.write(:power))
   size = join(zero, :minus, call(each("min", "max"), each([negated, other], [other, negated])))
   power = size.value?.steps_up(1, largest_power) else return
-  expect parser.parse("{size.lets}panel P \{ load c {size.text} on A }").loads[0].power == power
+  expect parse("{size.lets}panel P \{ load c {size.text} on A }").loads[0].power == power
 }
 
 test "a percentage is its formula's exact value, and is never rounded" (formula: Formula) {
@@ -236,9 +232,10 @@ test "a percentage is its formula's exact value, and is never rounded" (formula:
   text = "{percentage.lets}category c at {percentage.text}"
   total = each(1_000_000, largest_power)
   if percentage.value?.steps_up(total, largest_rate * total) is some(reduced) {
-    expect parser.parse(text).categories[0].category.factor.reduce(total) == reduced
+    expect parse(text).categories[0].category.factor.reduce(total) == reduced
   } else {
-    expect refusal_of(text) == expected_refusal(percentage, "a percentage can't be above 10,000%")
+    expect mistake_in(parse, text)?.message
+      == expected_refusal(percentage, "a percentage can't be above 10,000%")
   }
 }
 
@@ -248,11 +245,11 @@ test "a tier's size is its formula's exact value, and is never rounded" (formula
   value = size.value else return
   end = value.steps_up(1, largest_power) else return
   if is_below(value, ratio(end, 1)) {
-    expect refusal_of(text) == "a tier's size has to be a whole number of VA"
+    expect mistake_in(parse, text)?.message == "a tier's size has to be a whole number of VA"
   } else if end == 0 {
-    expect refusal_of(text) == "this tier has to end above 0 VA, where it begins"
+    expect mistake_in(parse, text)?.message == "this tier has to end above 0 VA, where it begins"
   } else {
-    expect parser.parse(text).categories[0].category.factor.reduce(largest_power) == end
+    expect parse(text).categories[0].category.factor.reduce(largest_power) == end
   }
 }
 
@@ -263,18 +260,19 @@ fn sample(kind: Kind) -> Text {
 // A value is of a kind if it can be added to one of that kind.
 test "every operation on every two kinds has the listed kind, or is refused" {
   (left, sign, right, kind) = (each(Kind.all), each(Sign.all), each(Kind.all), each(Kind.all))
-  refusal = refusal_of("let k = ({sample(left)} {symbol(sign)} {sample(right)}) + {sample(kind)}")
+  refusal =
+    problem_with(parse, "let k = ({sample(left)} {symbol(sign)} {sample(right)}) + {sample(kind)}")
   if operations.has((left, sign, right, kind)) {
     expect refusal == "none"
   } else {
-    expect refusal.starts_with("can't work out ")
+    expect refusal.starts_with("1: can't work out ")
   }
 }
 
 test "min and max refuse any two values of different kinds" {
   (left, right) = (each(Kind.all), each(Kind.all))
-  refusal = refusal_of("let k = {each("min", "max")}({sample(left)}, {sample(right)})")
-  expect if left == right { refusal == "none" } else { refusal.starts_with("can't compare ") }
+  refusal = problem_with(parse, "let k = {each("min", "max")}({sample(left)}, {sample(right)})")
+  expect if left == right { refusal == "none" } else { refusal.starts_with("1: can't compare ") }
 }
 
 // Each way to write the text with one more separator between digits, or with one for a point.
@@ -296,9 +294,9 @@ test "a number with a separator in it has the value that was meant, or is refuse
   (kind, to_power) = each((Kind.number, "1 MVA"), (Kind.percentage, "1 MVA"), (Kind.power, "1"))
   written = formula.write(kind, "k")
   text = "{written.lets}panel P \{ load c ({written.text}) * {to_power} on A }"
-  meant = parser.parse(text) catch _ { return }
+  meant = parse(text) catch _ { return }
   for spelling in with_separator(text, each(",", " ", "'", "_", "\u{202f}")) {
-    expect refusal_of(spelling) != "none" or parser.parse(spelling) == meant
+    expect mistake_in(parse, spelling) is not none or parse(spelling) == meant
   }
 }
 
@@ -322,9 +320,9 @@ test "VA with their thousands set apart in any way have the value that was meant
 ) {
   digits: List<Text> = ["{leading}"] + groups[..each(1, 2)].map(group => group.zero_pad(3))
   (place, unit) = (each(places_for_a_power), each(" VA", "VA"))
-  meant = parser.parse(place.replace("@", digits.join("") + unit))
+  meant = parse(place.replace("@", digits.join("") + unit))
   for separator in [".", ",", " ", "'", "_", "\u{202f}"] {
     spelling = place.replace("@", digits.join(separator) + unit)
-    expect refusal_of(spelling) != "none" or parser.parse(spelling) == meant
+    expect mistake_in(parse, spelling) is not none or parse(spelling) == meant
   }
 }

@@ -1,11 +1,7 @@
 import ./building { Connection }
+import ./helpers { problem_with }
 
 fn building_of(lines: [Str]) -> Building { connect(parser.parse(lines.join("\n"))) }
-
-fn problem_with(lines: [Str]) -> Text {
-  _ = building_of(lines) catch mistake { return "{mistake.line}: {mistake.message}" }
-  "none"
-}
 
 test "panels form a tree, and a category may be defined after it's used" {
   built = building_of([
@@ -23,7 +19,7 @@ test "panels form a tree, and a category may be defined after it's used" {
 }
 
 test "an undefined category is refused at its first use, even by a load of nothing" {
-  expect problem_with([
+  expect problem_with(building_of, [
     `category heat at 100%`,
     `panel Main {`,
     `  panel Sub { load Heat 0 VA on A }`,
@@ -33,18 +29,19 @@ test "an undefined category is refused at its first use, even by a load of nothi
 }
 
 test "a name can't be defined twice" {
-  expect problem_with([`category c at 1%`, `category "c" at 2%`])
+  expect problem_with(building_of, [`category c at 1%`, `category "c" at 2%`])
     == "2: category 'c' is already defined, on line 1"
-  expect problem_with([`panel Main {`, `panel Main {}`, `}`])
+  expect problem_with(building_of, [`panel Main {`, `panel Main {}`, `}`])
     == "2: panel 'Main' is already defined, on line 1"
 }
 
 test "a file with no panels is refused" {
-  expect problem_with([each("", "category c at 1%")]) == "1: this file describes no panels"
+  expect problem_with(building_of, [each("", "category c at 1%")])
+    == "1: this file describes no panels"
 }
 
 test "the loads together have to stay in range" {
-  expect problem_with([
+  expect problem_with(building_of, [
     `category c at 1%`,
     `panel Main { load c 1000000 MVA on A`,
     `  panel Sub { load c 1 VA on B }`,
@@ -57,8 +54,9 @@ fn nested(levels: Size) -> Text {
 }
 
 test "panels can't be nested so deep that the stack would overflow" {
-  expect problem_with([nested(1_000)]) == "none"
-  expect problem_with([nested(1_001)]) == "1001: panels can't be nested more than 1,000 deep"
+  expect problem_with(building_of, [nested(1_000)]) == "none"
+  expect problem_with(building_of, [nested(1_001)])
+    == "1001: panels can't be nested more than 1,000 deep"
 }
 
 test "feeding a panel is the same as writing it in place, wherever it's defined" {
@@ -67,26 +65,31 @@ test "feeding a panel is the same as writing it in place, wherever it's defined"
 }
 
 test "an undefined panel can't be fed" {
-  expect problem_with([`panel Main {`, `feed Shed`, `}`]) == "2: panel 'Shed' isn't defined"
+  expect problem_with(building_of, [`panel Main {`, `feed Shed`, `}`])
+    == "2: panel 'Shed' isn't defined"
 }
 
 test "a panel has only one feeder" {
-  expect problem_with([`panel Main { panel Sub {}`, `feed Sub }`])
+  expect problem_with(building_of, [`panel Main { panel Sub {}`, `feed Sub }`])
     == "2: panel 'Sub' already has a feeder, on line 1"
-  expect problem_with([`panel X { feed Sub }`, `panel Y { feed Sub }`, `panel Sub {}`])
+  expect problem_with(building_of, [`panel X { feed Sub }`, `panel Y { feed Sub }`, `panel Sub {}`])
     == "2: panel 'Sub' already has a feeder, on line 1"
 }
 
 test "a panel that contains itself is refused at the line that closes the cycle" {
-  expect problem_with([`panel X {`, `feed X`, `}`]) == "2: panel 'X' contains itself: X > X"
-  expect problem_with([`panel X {`, `panel Y {`, `feed X`, `}`, `}`])
+  expect problem_with(building_of, [`panel X {`, `feed X`, `}`])
+    == "2: panel 'X' contains itself: X > X"
+  expect problem_with(building_of, [`panel X {`, `panel Y {`, `feed X`, `}`, `}`])
     == "3: panel 'X' contains itself: X > Y > X"
-  expect problem_with([`panel X { feed Z }`, `panel Y { feed X }`, `panel Z { feed Y }`])
-    == "3: panel 'Y' contains itself: Y > X > Z > Y"
+  expect problem_with(building_of, [
+    `panel X { feed Z }`,
+    `panel Y { feed X }`,
+    `panel Z { feed Y }`,
+  ]) == "3: panel 'Y' contains itself: Y > X > Z > Y"
 }
 
 test "a cycle is found whether or not a main panel leads to it" {
-  expect problem_with([
+  expect problem_with(building_of, [
     each(`panel Main {}`, `panel Main { feed X }`),
     `panel X { feed Y }`,
     `panel Y { feed X }`,
