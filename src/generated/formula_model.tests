@@ -1,8 +1,8 @@
 // Writes out generated formulas, works them out in a plain way, and compares what the parser reads.
 // The model calls nothing of the program's.
 import big { Integer }
-import ./helpers { mistake_in, problem_with }
-import ./parser { parse }
+import ../helpers { mistake_in, problem_with }
+import ../parser { parse }
 
 pub type Kind = number | percentage | power
 pub type Sign = plus | minus | times | over
