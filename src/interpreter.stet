@@ -5,6 +5,7 @@ import ./feeders
 import ./parser
 import ./report
 import ./schedule
+import ./schedule_text
 import ./source { Mistake }
 import ./supplies
 import ./wiring
@@ -19,7 +20,7 @@ pub fn interpret(input: [u8], unit: report.Unit = :va) -> Text {
 
   // The report needs no voltages, but a file that gives any has to give them all.
   if not description.supplies.is_empty() { _ = supplies.voltages_by_panel(description) }
-  report.format(feeders.calculate(building), building.categories, unit)
+  report.format_report(feeders.calculate(building), building.categories, unit)
 }
 
 // Like `interpret`, for the feeder schedule.
@@ -27,7 +28,10 @@ pub fn interpret_amps(input: [u8]) -> Output {
   description = parser.parse(decode(input))
   building = wiring.connect(description)
   entries = schedule.draw_up(building, supplies.voltages_by_panel(description))
-  Output { text: report.format_schedule(entries), has_too_small: schedule.has_too_small(entries) }
+  Output {
+    text: schedule_text.format_schedule(entries),
+    has_too_small: schedule.has_too_small(entries),
+  }
 }
 
 // Says where the mistake is, as compilers do, and then shows the offending line.
