@@ -1,58 +1,7 @@
 import tasks
-
-const flats: Str = embed "../examples/flats.panels"
-const office: Str = embed "../examples/office.panels"
-
-fn outcome(input: [u8]) -> Text {
-  interpret(input) catch mistake { describe(mistake, "f", input) }
-}
-
-test "any editor's line endings and byte-order mark are accepted" {
-  saved = each("", "\u{feff}") + flats.replace("\n", each("\r\n", "\r"))
-  expect interpret(saved) == interpret(flats)
-}
-
-test "lines are counted the same way, whatever ends them" {
-  input = ["# one", "", "  three  ", ""].join(each("\n", "\r\n", "\r"))
-  expect outcome(input)
-    == "f:3: expected 'let', 'category', 'panel', 'supply' or 'breakers', but found 'three'\n  3 | three"
-}
-
-test "a comment can't hide a load behind a line separator" {
-  input = "category c at 100%\npanel Main \{\n# oven\u{2028}load c 9 kVA on A\n}"
-  expect interpret(input) fails Mistake { line: 3, .. }
-}
-
-test "a name is the same whether its accent is part of the letter or follows it" {
-  (joined, apart) = ("K\u{fc}che", "Ku\u{308}che")
-  written = each("\"{apart}\"", apart)
-  expect interpret("panel {written} \{}\npanel {joined} \{}") fails Mistake {
-    line: 2,
-    message: "panel 'K\u{fc}che' is already defined, on line 1",
-  }
-
-  uses = "category {joined} at 50%\npanel Main \{ load {joined} 1 kVA on A }"
-  expect interpret(uses.replace("load {joined}", "load {written}")) == interpret(uses)
-}
-
-// U+0958 is one of the few letters whose normal form is two characters.
-test "a name needs no quotes for its accents or vowel signs" {
-  name = each("रसोई", "ครัว", "\u{958}")
-  expect interpret("panel {name} \{}") == interpret("panel \"{name}\" \{}")
-}
-
-test "a line that isn't UTF-8 is a mistake" {
-  expect outcome(concat(["\n# K", [0xfc], "che"]))
-    == "f:2: this line isn't UTF-8\n  2 | # K\u{fffd}che"
-}
-
-test "the offending line can't send codes to the terminal" {
-  expect outcome("panel\t\u{1b}[8mX").ends_with("\n  1 | panel \u{fffd}[8mX")
-}
-
-test "an empty file has no line to show" {
-  expect outcome("") == "f:1: this file describes no panels"
-}
+import ./main { flats, office }
+import ./messages { describe, outcome }
+import ./source { Mistake }
 
 test "a panel with no loads is still reported" {
   expect interpret(`panel Spare {}`).lines() == [

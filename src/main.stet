@@ -5,6 +5,7 @@
 import cli
 import io
 import ./interpreter { Output }
+import ./messages
 import ./schedule
 
 // Prints the raw and the reduced load on each phase of every feeder in a building.
@@ -49,7 +50,7 @@ fn main() -> u8 {
       Output { text: interpreter.interpret(input, if options.kva { :kva } else { :va }) }
     }
   } catch mistake {
-    io.print_error(interpreter.describe(mistake, file?.text() else "<stdin>", input))
+    io.print_error(messages.describe(mistake, file?.text() else "<stdin>", input))
     return exit_mistake
   }
 

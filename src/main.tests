@@ -4,7 +4,7 @@ import server/scenarios { CommandResult, run_command, start_command, write_file 
 
 pub const flats: Str = embed "../examples/flats.panels"
 const flats_report: Str = embed "../examples/flats.report"
-const office: Str = embed "../examples/office.panels"
+pub const office: Str = embed "../examples/office.panels"
 const office_report: Str = embed "../examples/office.report"
 const office_schedule: Str = embed "../examples/office.schedule"
 
