@@ -1,33 +1,39 @@
 // Turns the bytes of a description into its report or its schedule, without using any port.
 import ./decoding
 import ./feeders
+import ./kva
 import ./parser
-import ./report
+import ./report { format_report }
 import ./schedule
-import ./schedule_text
+import ./schedule_text { format_schedule }
 import ./supplies
 import ./wiring
+
+// What the user asks to see.
+pub type View = report_in_va | report_in_kva | schedule
 
 // What's to be printed, and whether it shows a rating that's too small.
 pub data Output { text: Text, has_too_small: Bool = false }
 
-// Returns the report, or fails with the first mistake that it finds.
-pub fn interpret(input: [u8], unit: report.Unit = :va) -> Text {
+// Fails with the first mistake that it finds.
+pub fn interpret(input: [u8], view: View = :report_in_va) -> Output {
   description = parser.parse(decoding.decode(input))
   building = wiring.connect(description)
 
-  // The report needs no voltages, but a file that gives any has to give them all.
-  if not description.supplies.is_empty() { _ = supplies.voltages_by_panel(description) }
-  report.format_report(feeders.calculate(building), building.categories, unit)
-}
+  // A report needs no supplies, but a file that gives any has to give them all.
+  if view is :schedule or not description.supplies.is_empty() { supplies.verify(description) }
 
-// Like `interpret`, for the feeder schedule.
-pub fn interpret_amps(input: [u8]) -> Output {
-  description = parser.parse(decoding.decode(input))
-  building = wiring.connect(description)
-  entries = schedule.draw_up(building, supplies.voltages_by_panel(description))
-  Output {
-    text: schedule_text.format_schedule(entries),
-    has_too_small: schedule.has_too_small(entries),
+  match view {
+    :report_in_va => Output {
+      text: format_report(feeders.calculate(building), building.categories),
+    }
+    :report_in_kva => {
+      in_kva = feeders.calculate(building).map(kva.convert)
+      Output { text: format_report(in_kva, building.categories) }
+    }
+    :schedule => {
+      entries = schedule.draw_up(building, supplies.voltages_by_panel(description))
+      Output { text: format_schedule(entries), has_too_small: schedule.has_too_small(entries) }
+    }
   }
 }

@@ -1,10 +1,10 @@
 import tasks
 import ./main { flats, office }
-import ./messages { describe, outcome }
+import ./messages { outcome }
 import ./source { Mistake }
 
 test "a panel with no loads is still reported" {
-  expect interpret(`panel Spare {}`).lines() == [
+  expect interpret(`panel Spare {}`).text.lines() == [
     "Feeder to Spare, from the supply  VA       A  B  C  Total",
     "  ALL LOADS                       raw      0  0  0      0",
     "                                  reduced  0  0  0      0",
@@ -28,18 +28,12 @@ fn damage(valid: Str, position: u16, new_byte: u8?) -> List<u8> {
 }
 
 test "damaged input neither hangs nor panics" (position: u16, new_byte: u8?) {
-  input = damage(flats, position, new_byte)
+  input = damage(each(flats, office), position, new_byte)
+  view = each(View.all)
   _ = tasks.isolated(
     limits: tasks.Limits { cpu: :total(1s), memory: 1 << 28 },
-    () => outcome(input).size,
+    () => outcome(input, view).size,
   )
-}
-
-test "damaged input neither hangs nor panics the schedule" (position: u16, new_byte: u8?) {
-  input = damage(office, position, new_byte)
-  _ = tasks.isolated(limits: tasks.Limits { cpu: :total(1s), memory: 1 << 28 }, () => {
-    interpret_amps(input).text catch mistake { describe(mistake, "f", input) }
-  })
 }
 
 test "no word is reserved for supplies, and the report compares no rating" {
@@ -54,7 +48,7 @@ test "no word is reserved for supplies, and the report compares no rating" {
       load rating V * A * 1 VA on A
     }
     """
-  expect interpret(input).lines() == [
+  expect interpret(input).text.lines() == [
     "Feeder to supply, from the supply  VA           A  B  C  Total",
     "  rating                           raw      2,400  0  0  2,400",
     "                                   reduced  2,400  0  0  2,400",
@@ -82,6 +76,5 @@ test "a wrong or missing supply is only reported if there's no other mistake" {
   supply = each("supply Nowhere at 208/120 V", "supply Shed at 208/120 V")
   fault = each("load heat 1 VA on A", "feed Main", "feed Nowhere", "panel Shed \{}", "rating 0 A")
   input = "{supply}\npanel Shed \{}\npanel Main \{\n{fault}\n}"
-  expect interpret(input) fails Mistake { line: 4, .. }
-  expect interpret_amps(input) fails Mistake { line: 4, .. }
+  expect interpret(input, each(View.all)) fails Mistake { line: 4, .. }
 }

@@ -4,7 +4,7 @@
 // else its currents and its rating.
 import cli
 import io
-import ./interpreter { Output }
+import ./interpreter { View }
 import ./messages
 import ./schedule
 
@@ -17,6 +17,10 @@ data Options {
 
 Options is cli.Cli { file as "FILE" }
 
+fn Options.view(self) -> View {
+  if @amps { :schedule } else if @kva { :report_in_kva } else { :report_in_va }
+}
+
 const exit_mistake: u8 = 1
 const exit_unreadable: u8 = 2
 const exit_output_lost: u8 = 3
@@ -25,11 +29,7 @@ const exit_too_small: u8 = 4
 fn main() -> u8 {
   // After a mistake no report is printed, and the exit code says so.
   claim if interpreter.interpret failed _ { result == 1 and io.with_stdout never called }
-  claim if interpreter.interpret_amps failed _ { result == 1 and io.with_stdout never called }
-  claim before io.with_stdout(_) {
-    interpreter.interpret returned _ or interpreter.interpret_amps returned _
-  }
-
+  claim before io.with_stdout(_) { interpreter.interpret returned _ }
   claim never uses Stdout except [io.with_stdout, cli.report, cli.read]
 
   // A schedule that has a rating below its feeder's needs never ends in success.
@@ -43,13 +43,7 @@ fn main() -> u8 {
     return io.report(exit_unreadable, "panelload: {e}")
   }
 
-  output = {
-    if options.amps {
-      interpreter.interpret_amps(input)
-    } else {
-      Output { text: interpreter.interpret(input, if options.kva { :kva } else { :va }) }
-    }
-  } catch mistake {
+  output = interpreter.interpret(input, options.view()) catch mistake {
     io.print_error(messages.describe(mistake, file?.text() else "<stdin>", input))
     return exit_mistake
   }

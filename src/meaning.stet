@@ -251,3 +251,9 @@ pub spec fn has_wrong_supply(description: Description) -> Bool {
 pub spec fn is_unsupplied(description: Description, name: Str) -> Bool {
   not is_fed(description, name) and every supply in description.supplies { supply.panel != name }
 }
+
+// Whether no supply is wrong or missing.
+pub spec fn are_supplies_sound(description: Description) -> Bool {
+  not has_wrong_supply(description)
+    and every panel in description.panels { not is_unsupplied(description, panel.name) }
+}

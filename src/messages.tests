@@ -1,8 +1,8 @@
-import ./interpreter { interpret }
+import ./interpreter { View, interpret }
 
-// The report, or else the message about a file called `f`.
-pub fn outcome(input: [u8]) -> Text {
-  interpret(input) catch mistake { describe(mistake, "f", input) }
+// What would be printed, or else the message about a file called `f`.
+pub fn outcome(input: [u8], view: View = :report_in_va) -> Text {
+  interpret(input, view).text catch mistake { describe(mistake, "f", input) }
 }
 
 test "lines are counted the same way, whatever ends them" {

@@ -2,14 +2,10 @@
 import ./building { Category }
 import ./columns { Cells, lay_out }
 import ./feeders { Feeder }
-import ./kva
 import ./notation { main_source, with_one_decimal }
 import ./phases { PerPhase, Phase }
 import ./right_to_left { marked }
 import ./units { TenthsOfKva, Va }
-
-// What the user wants the report's figures in.
-pub type Unit = va | kva
 
 // How the report writes the figures of a unit.
 trait Written {
@@ -28,27 +24,21 @@ TenthsOfKva is Written {
 }
 
 // Each feeder comes before the ones that it supplies.
-pub fn format_report(main_feeders: [Feeder<Va>], categories: [Category], unit: Unit) -> Text {
+pub fn format_report<Unit: Written>(main_feeders: [Feeder<Unit>], categories: [Category]) -> Text {
   var rows = List<Cells>()
-  for feeder in main_feeders {
-    match unit {
-      :va => add_feeder(edit rows, feeder, main_source, categories)
-      :kva => add_feeder(edit rows, kva.convert(feeder), main_source, categories)
-    }
-  }
-
+  for feeder in main_feeders { add_feeder(edit rows, feeder, main_source, categories) }
   lay_out(rows, [:left, :left, :right, :right, :right, :right])
 }
 
-fn add_feeder<U: Written>(
+fn add_feeder<Unit: Written>(
   edit rows: List<Cells>,
-  feeder: Feeder<U>,
+  feeder: Feeder<Unit>,
   source: Str,
   categories: [Category],
 ) {
   if not rows.is_empty() { rows.push([]) }
   heading = "Feeder to {marked(feeder.panel)}, from {marked(source)}"
-  rows.push(cells(heading, U.symbol, phase => phase.letter, "Total"))
+  rows.push(cells(heading, Unit.symbol, phase => phase.letter, "Total"))
   for row in feeder.rows {
     add_loads(edit rows, marked(categories[row.category].name), row.raw, row.reduced)
   }
@@ -58,18 +48,18 @@ fn add_feeder<U: Written>(
   for subfeeder in feeder.subfeeders { add_feeder(edit rows, subfeeder, feeder.panel, categories) }
 }
 
-fn add_loads<U: Written>(
+fn add_loads<Unit: Written>(
   edit rows: List<Cells>,
   label: Str,
-  raw: PerPhase<U>,
-  reduced: PerPhase<U>,
+  raw: PerPhase<Unit>,
+  reduced: PerPhase<Unit>,
 ) {
   rows.push(figures("  {label}", "raw", raw))
   rows.push(figures("", "reduced", reduced))
 }
 
-fn figures<U: Written>(label: Str, kind: Str, load: PerPhase<U>) -> Cells {
-  cells(label, kind, phase => U.figure(load.on(phase)), U.figure(load.total()))
+fn figures<Unit: Written>(label: Str, kind: Str, load: PerPhase<Unit>) -> Cells {
+  cells(label, kind, phase => Unit.figure(load.on(phase)), Unit.figure(load.total()))
 }
 
 fn cells(label: Str, kind: Str, on_phase: fn(Phase) -> Text, total: Str) -> Cells {

@@ -1,4 +1,4 @@
-import ./interpreter
+import ./interpreter { View, interpret }
 
 // Parts of names, from the scripts and the kinds of character that a layout could get wrong.
 table Piece    | text: Str          | columns: Int | is_right_to_left: Bool {
@@ -44,9 +44,7 @@ fn all_output(upper: Str, lower: Str, category: Str) -> Text {
       panel "{lower}" \{ load "{category}" 12 kVA on A C }
     }
     """
-  interpreter.interpret(input)
-    + interpreter.interpret(input, :kva)
-    + interpreter.interpret_amps(input).text
+  View.all.map(view => interpret(input, view).text).join("")
 }
 
 test "a name in any script moves no column, and has marks just if it has a right-to-left letter" (

@@ -6,6 +6,7 @@ const sizes: List<Amperes> = [30, 15, 60, 20, 30]
 
 fn schedule_of(lines: [Str]) -> List<Entry> {
   description = parser.parse("category heat at 100%\n" + lines.join("\n"))
+  supplies.verify(description)
   draw_up(wiring.connect(description), supplies.voltages_by_panel(description))
 }
 

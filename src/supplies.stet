@@ -1,16 +1,13 @@
 // Matches the `supply` statements with the main panels.
 import ./building { Voltages }
-import ./meaning { has_wrong_supply, is_fed, is_unsupplied, is_wrong_supply }
+import ./meaning { are_supplies_sound, has_wrong_supply, is_fed, is_unsupplied, is_wrong_supply }
 import ./parser { Description, SupplyStatement }
 import ./source { Mistake }
 
-// Returns the voltages of each main panel, by its name. Every main panel needs a supply, since one
-// without may only be a subpanel whose `feed` was forgotten.
-pub fn voltages_by_panel(description: Description) -> Map<Text, Voltages> {
-  // It fails just when a supply is wrong or missing.
-  claim fails
-    == (has_wrong_supply(description)
-      or any panel in description.panels { is_unsupplied(description, panel.name) })
+// Every main panel needs a supply, since one without may only be a subpanel whose `feed` was
+// forgotten.
+pub fn verify(description: Description) {
+  claim succeeds == are_supplies_sound(description)
 
   // The line that's named has the fault, and a wrong supply comes before a missing one.
   claim if fails mistake {
@@ -23,14 +20,6 @@ pub fn voltages_by_panel(description: Description) -> Map<Text, Voltages> {
         panel.line == mistake.line and is_unsupplied(description, panel.name)
       }
     }
-  }
-
-  // Every main panel gets the voltages that were written for it.
-  claim if succeeds {
-    (every supply in description.supplies { result.get(supply.panel) == supply.voltages })
-      and every panel in description.panels {
-        is_fed(description, panel.name) or result.has(panel.name)
-      }
   }
 
   defined = Set.of(description.panels.map(panel => panel.name))
@@ -71,6 +60,17 @@ pub fn voltages_by_panel(description: Description) -> Map<Text, Voltages> {
         message: "panel '{panel.name}' has no supply, and no panel feeds it",
       }
     }
+  }
+}
+
+// Returns the voltages of each main panel, by its name.
+pub fn voltages_by_panel(description: Description) -> Map<Text, Voltages> {
+  proved require are_supplies_sound(description)
+
+  // Every main panel gets the voltages that were written for it.
+  claim every supply in description.supplies { result.get(supply.panel) == supply.voltages }
+  claim every panel in description.panels {
+    is_fed(description, panel.name) or result.has(panel.name)
   }
 
   Map.of(description.supplies, supply => (supply.panel, supply.voltages))

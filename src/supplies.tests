@@ -1,7 +1,9 @@
 import ./helpers { problem_with }
 
 fn voltages_in(lines: [Str]) -> Map<Text, Voltages> {
-  voltages_by_panel(parser.parse(lines.join("\n")))
+  description = parser.parse(lines.join("\n"))
+  verify(description)
+  voltages_by_panel(description)
 }
 
 const main_and_sub = `panel Main { panel Sub {} }`

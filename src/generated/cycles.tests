@@ -30,7 +30,7 @@ test "any feeds are accepted if they form trees, and otherwise a guilty line is 
   }
 
   has_cycle = feeds.any(feed => leads_to(feeds, feed.to, feed.from))
-  report = interpreter.interpret(lines.join("\n")) catch mistake {
+  report = interpreter.interpret(lines.join("\n")).text catch mistake {
     blamed = feed_on_line.get(mistake.line) else panic("only a feed can be wrong")
     if has_cycle {
       expect leads_to(feeds, blamed.to, blamed.from)

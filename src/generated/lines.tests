@@ -57,7 +57,7 @@ const all_line_breaks: List<Char> = line_breaks()
 
 // Returns none if the description is refused.
 fn report_of(text: Str) -> Text? {
-  interpreter.interpret(text) catch _ { none }
+  interpreter.interpret(text).text catch _ { none }
 }
 
 test "a statement that looks as if it's below a comment is never silently left out" (
@@ -67,5 +67,5 @@ test "a statement that looks as if it's below a comment is never silently left o
   var lines = plan.source().lines().map(line => Text(line))
   lines[Int(choice) % lines.size].insert(0, "# note{each(all_line_breaks)}")
   report = report_of(lines.join("\n"))
-  expect report is none or report == interpreter.interpret(plan.source())
+  expect report is none or report == interpreter.interpret(plan.source()).text
 }

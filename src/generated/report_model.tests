@@ -1,9 +1,13 @@
 // Compares the printed report with a slow, plain model, on generated buildings. The model calls
 // nothing of the program's.
-import ../interpreter
-import ../report { Unit }
+import ../interpreter { View, interpret }
 import ./formula_model { Ratio, ratio, work_out }
 import ./plans { Plan, PlanFactor, PlanRate, Width }
+
+table Unit | view: View {
+  va       | :report_in_va
+  kva      | :report_in_kva
+}
 
 fn add_part(sum: Ratio, volt_amperes: Int, rate: PlanRate) -> Ratio {
   part = work_out(ratio(volt_amperes, 1), :times, rate.quantity().value) else panic("it's defined")
@@ -114,12 +118,12 @@ fn Plan.expected_report(self, unit: Unit) -> List<Text> {
 test "the report matches the model, with small whole numbers" (generated: Plan) {
   plan = generated.simplified()
   unit = each(Unit.all)
-  expect plain_lines(interpreter.interpret(plan.source(), unit)) == plan.expected_report(unit)
+  expect plain_lines(interpret(plan.source(), unit.view).text) == plan.expected_report(unit)
 }
 
 test "the report matches the model, with formulas and large sizes" (plan: Plan) {
   unit = each(Unit.all)
-  expect plain_lines(interpreter.interpret(plan.source(), unit)) == plan.expected_report(unit)
+  expect plain_lines(interpret(plan.source(), unit.view).text) == plan.expected_report(unit)
 }
 
 type Term = Int where 1 <= it <= 99
@@ -141,7 +145,7 @@ test "percentages that make a whole number of VA give just that number" (
   raw += rest.bottom * rest.count
   text.add("rest at {rest.top}00% / {rest.bottom}\n}\npanel P \{ load c {raw} VA on A }")
   reduced = (tiers + [rest]).sum(tier => tier.top * tier.count)
-  expect plain_lines(interpreter.interpret(text))[2] == "reduced {reduced} 0 0 {reduced}"
+  expect plain_lines(interpret(text).text)[2] == "reduced {reduced} 0 0 {reduced}"
 }
 
 // The figures that end a line of the report, in VA or in tenths of a kVA: A, B, C and Total.
@@ -153,7 +157,7 @@ fn printed_figures(line: Str) -> List<Int> {
 // This reads only what's printed, as someone who checks a drawing would.
 test "every row adds up to its Total, and every column to ALL LOADS" (generated: Plan) {
   plan = each(generated.simplified(), generated)
-  lines = plain_lines(interpreter.interpret(plan.source(), each(Unit.all)))
+  lines = plain_lines(interpret(plan.source(), each(Unit.all).view).text)
   for feeder in lines.split_where(line => line.starts_with("Feeder to ")) {
     if feeder.is_empty() { continue }
 

@@ -118,7 +118,7 @@ fn RatedPlan.expect_schedule(self) {
   currents = List.filled_by(panel_count, at => ["A", "B", "C"].map(letter => @current(at, letter)))
   expected = @plan.children(none).flat_map(panel => @expected_lines(panel, currents))
 
-  output = interpreter.interpret_amps(@source())
+  output = interpreter.interpret(@source(), :schedule)
   expect plain_lines(output.text)[1..] == expected
   expect output.has_too_small == expected.any(line => line.ends_with("TOO SMALL"))
 }
