@@ -2,7 +2,7 @@
 // come in any order.
 import ./amount { Kind }
 import ./building { Amperes, Category, Connection, Voltages, max_volts_or_amperes }
-import ./demand { Factor, Power, Rate, Tier, max_power, max_rate }
+import ./demand { Factor, Power, Rate, Tier, max_percent, max_power }
 import ./formula { Constants }
 import ./fraction { Fraction }
 import ./phases { Phase }
@@ -282,7 +282,7 @@ fn Parser.read_tier_rate(edit self) -> Rate {
 
 fn Parser.read_rate(edit self) -> Rate {
   Rate.of(@read_value(:percentage, "a percentage, such as 35%"))
-    else fail @reader.mistake("a percentage can't be above {(max_rate * 100).with_commas()}%")
+    else fail @reader.mistake("a percentage can't be above {max_percent.with_commas()}%")
 }
 
 // Reads a formula whose result has to be of the given kind, and can't be negative.
