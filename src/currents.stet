@@ -1,24 +1,20 @@
 // Works out the current on each phase of every feeder, and what the feeder needs.
 //
-// Only raw currents are passed up from a panel to the one that feeds it. They're counted in
-// *parts*, of which an ampere has 3 times the product of the two voltages, so that every load draws
-// a whole number of them.
+// Only raw currents are passed up from a panel to the one that feeds it.
 import big { Integer }
 import ./building { Category, Load, Panel, Voltages }
 import ./feeders { Feeder, Row, is_right_feeder, raw_below, whole_below }
 import ./phases { PerPhase, Phase }
-import ./units { TenthsOfAmpere, Va }
+import ./tally { Weights }
+import ./units { PartsOfAmpere, TenthsOfAmpere, Va }
 
 part proofs/currents
 
 // What a feeder carries and what it needs, in tenths of an ampere.
 pub data Currents { tenths: PerPhase<TenthsOfAmpere>, needs: Size, subfeeders: List<Currents> }
 
-// A raw current on each phase, in parts. The largest wouldn't fit in a PerPhase.
-data Parts { a: Int = 0, b: Int = 0, c: Int = 0 }
-
 // A feeder's currents, and the raw current that it passes upward for each category.
-data Drawn { currents: Currents, raw: List<Parts> }
+data Drawn { currents: Currents, raw: List<PerPhase<PartsOfAmpere>> }
 
 spec fn ampere_in_parts(voltages: Voltages) -> Int {
   3 * voltages.between_phases * voltages.to_neutral
@@ -131,13 +127,18 @@ pub fn calculate(
   draw(panel, feeder, categories, voltages).currents
 }
 
+// This walks the panels as `feeders.feed` does, but stays apart from it. The report has no voltages
+// and shouldn't pay for currents, and a current needs its feeder's finished rows. A shared walk
+// would have to keep every panel's sums, or take a closure that hides each walk's own claims.
 fn draw(panel: Panel, feeder: Feeder<Va>, categories: [Category], voltages: Voltages) -> Drawn {
   proved require is_right_feeder(feeder, panel, categories)
   claim are_right_currents(result.currents, panel, categories, voltages)
   claim result.raw.size == categories.size
   claim every category, sum in result.raw { is_drawn_below(sum, panel, category, voltages) }
 
-  var raw = add_up(panel.loads, voltages, categories.size), subfeeders = List<Currents>()
+  var raw = tally.add_up(panel.loads, parts_per_va(voltages), categories.size)
+  var subfeeders = List<Currents>()
+  proof tally_is_in_parts(raw, panel.loads, voltages)
   for at, subpanel in panel.subpanels {
     invariant every category, sum in raw {
       is_sum(sum, panel.loads, panel.subpanels[..at], category, voltages)
@@ -145,7 +146,7 @@ fn draw(panel: Panel, feeder: Feeder<Va>, categories: [Category], voltages: Volt
 
     Drawn { currents, raw: below } =
       take draw(subpanel, feeder.subfeeders[at], categories, voltages)
-    raw = combine(raw, below)
+    tally.add_to(edit raw, below)
     subfeeders.push(currents)
   }
 
@@ -160,43 +161,23 @@ fn draw(panel: Panel, feeder: Feeder<Va>, categories: [Category], voltages: Volt
   Drawn { currents: Currents { tenths, needs, subfeeders }, raw }
 }
 
-fn add_up(loads: [Load], voltages: Voltages, category_count: Size) -> List<Parts> {
-  claim result.size == category_count
-  claim every category, sum in result { is_sum(sum, loads, [], category, voltages) }
-
-  var raw = List.filled(category_count, Parts {})
-  for at, load in loads {
-    invariant every category, sum in raw { is_sum(sum, loads[..at], [], category, voltages) }
-
-    raw[load.category] = raw[load.category].plus(drawn_by(load, voltages))
+fn parts_per_va(voltages: Voltages) -> Weights<PartsOfAmpere> {
+  Weights {
+    on_one: 3 * voltages.between_phases,  // Its size over the voltage to neutral.
+    on_two: 3 * voltages.to_neutral,      // Its whole size over the voltage between phases.
+    on_three: voltages.between_phases,    // A third of its size over the voltage to neutral.
   }
-
-  raw
-}
-
-fn drawn_by(load: Load, voltages: Voltages) -> Parts {
-  claim result.a == parts_of(load, load.category, :a, voltages)
-  claim result.b == parts_of(load, load.category, :b, voltages)
-  claim result.c == parts_of(load, load.category, :c, voltages)
-
-  wired = load.connection
-  parts = load.power * match wired.phase_count() {
-    1 => 3 * voltages.between_phases  // Its size over the voltage to neutral.
-    2 => 3 * voltages.to_neutral      // Its whole size over the voltage between phases.
-    else => voltages.between_phases   // A third of its size over the voltage to neutral.
-  }
-
-  Parts { a: parts * Int(wired.a), b: parts * Int(wired.b), c: parts * Int(wired.c) }
-}
-
-fn combine(left: [Parts], right: [Parts]) -> List<Parts> {
-  List.filled_by(left.size, category => left[category].plus(right[category]))
 }
 
 // Scales each category's raw current by its row's reduced total over its raw total, adds them
 // exactly, and rounds up to tenths of an ampere. The sum isn't a Fraction, since putting it in
 // lowest terms at each step would be very slow with many categories.
-fn reduce(raw: [Parts], phase: Phase, rows: [Row<Va>], voltages: Voltages) -> Size {
+fn reduce(
+  raw: [PerPhase<PartsOfAmpere>],
+  phase: Phase,
+  rows: [Row<Va>],
+  voltages: Voltages,
+) -> Size {
   claim is_rounded_up(result, terms_of_rows(rows, raw, phase), voltages)
 
   var numerator = Integer.from_int(0), denominator = Integer.from_int(1)
@@ -223,16 +204,4 @@ fn largest_need(tenths: PerPhase<TenthsOfAmpere>, subfeeders: [Currents]) -> Siz
   var needs = max(tenths.a, max(tenths.b, tenths.c))
   for subfeeder in subfeeders { needs = max(needs, subfeeder.needs) }
   needs
-}
-
-fn Parts.on(self, phase: Phase) -> Int {
-  match phase {
-    :a => @a
-    :b => @b
-    :c => @c
-  }
-}
-
-fn Parts.plus(self, other: Parts) -> Parts {
-  Parts { a: @a + other.a, b: @b + other.b, c: @c + other.c }
 }

@@ -4,6 +4,7 @@
 import ./building { Building, Category, Load, Panel }
 import ./demand { Factor, Power, is_reduction }
 import ./phases { PerPhase, Phase, is_fair_split }
+import ./tally { Weights }
 import ./units { SixthsOfVa, Va }
 
 part proofs/feeders
@@ -122,6 +123,9 @@ pub fn calculate(building: Building) -> List<Feeder<Va>> {
   feeders
 }
 
+// A load is divided equally among its phases.
+const equal_parts = Weights<SixthsOfVa> { on_one: 6, on_two: 3, on_three: 2 }
+
 // A feeder, and the raw load that it passes upward for each category.
 data Fed { feeder: Feeder<Va>, sixths: List<PerPhase<SixthsOfVa>> }
 
@@ -130,7 +134,9 @@ fn feed(panel: Panel, categories: [Category]) -> Fed {
   claim result.sixths.size == categories.size
   claim every category, sixths in result.sixths { is_load_below(sixths, panel, category) }
 
-  var sixths = add_up(panel.loads, categories.size), subfeeders = List<Feeder<Va>>()
+  var sixths = tally.add_up(panel.loads, equal_parts, categories.size)
+  var subfeeders = List<Feeder<Va>>()
+  proof tally_is_in_sixths(sixths, panel.loads)
   for at, subpanel in panel.subpanels {
     invariant sixths.size == categories.size and subfeeders.size == at
     invariant every category, sum in sixths {
@@ -138,45 +144,13 @@ fn feed(panel: Panel, categories: [Category]) -> Fed {
     }
 
     Fed { feeder, sixths: below } = take feed(subpanel, categories)
-    sixths = combine(sixths, below)
+    tally.add_to(edit sixths, below)
     subfeeders.push(feeder)
   }
 
   rows = make_rows(sixths, categories)
   proof rows_are_right(rows, sixths, panel, categories)
   Fed { feeder: Feeder { panel: panel.name, rows, subfeeders }, sixths }
-}
-
-fn add_up(loads: [Load], category_count: Size) -> List<PerPhase<SixthsOfVa>> {
-  claim result.size == category_count
-  claim every category, sum in result { is_sum(sum, loads, [], category) }
-
-  var sixths = List.filled(category_count, PerPhase<SixthsOfVa> {})
-  for at, load in loads {
-    invariant every category, sum in sixths { is_sum(sum, loads[..at], [], category) }
-
-    sixths[load.category] = sixths[load.category].plus(spread(load))
-  }
-
-  sixths
-}
-
-// Divides a load equally among its phases.
-fn spread(load: Load) -> PerPhase<SixthsOfVa> {
-  claim result.a == sixths_of(load, load.category, :a)
-  claim result.b == sixths_of(load, load.category, :b)
-  claim result.c == sixths_of(load, load.category, :c)
-
-  wired = load.connection
-  part = load.power * (6 / wired.phase_count())
-  PerPhase { a: part * Int(wired.a), b: part * Int(wired.b), c: part * Int(wired.c) }
-}
-
-fn combine(
-  left: [PerPhase<SixthsOfVa>],
-  right: [PerPhase<SixthsOfVa>],
-) -> List<PerPhase<SixthsOfVa>> {
-  List.filled_by(left.size, category => left[category].plus(right[category]))
 }
 
 fn make_rows(sixths: [PerPhase<SixthsOfVa>], categories: [Category]) -> List<Row<Va>> {

@@ -8,10 +8,14 @@ pub table Phase | letter: Str {
   c             | "C"
 }
 
-// An amount on each phase, in one of the units of units.stet.
-pub data PerPhase<Unit> { a: Size = 0, b: Size = 0, c: Size = 0 }
+// The largest figure is a raw current, of up to 3 * 10^17 parts of an ampere. This range holds
+// that, and three figures still add up within an Int.
+pub type Figure = Int where 0 <= it <= 1 << 61
 
-pub fn PerPhase.on(self, phase: Phase) -> Size {
+// An amount on each phase, in one of the units of units.stet.
+pub data PerPhase<Unit> { a: Figure = 0, b: Figure = 0, c: Figure = 0 }
+
+pub fn PerPhase.on(self, phase: Phase) -> Figure {
   match phase {
     :a => @a
     :b => @b
@@ -49,7 +53,12 @@ pub fn share<Unit>(whole: Size, weights: PerPhase<Unit>) -> PerPhase<Va> {
 }
 
 // This isn't generic, so that the library has one caller and is compiled for just three weights.
-fn split_in_three(whole: Size, weight_a: Size, weight_b: Size, weight_c: Size) -> PerPhase<Va> {
+fn split_in_three(
+  whole: Size,
+  weight_a: Figure,
+  weight_b: Figure,
+  weight_c: Figure,
+) -> PerPhase<Va> {
   some([a, b, c]) = decimal.split_by_weights(whole, [weight_a, weight_b, weight_c])
     else panic("there's a share for each weight, and one weight is positive")
   PerPhase { a, b, c }

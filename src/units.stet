@@ -10,5 +10,9 @@ pub data SixthsOfVa {}
 // What the report shows with `--kva`. Nothing more is worked out from them, apart from sums.
 pub data TenthsOfKva {}
 
+// Raw currents are added up in these. An ampere has 3 times the product of the supply's two
+// voltages, so that every load draws a whole number of them.
+pub data PartsOfAmpere {}
+
 // What the schedule shows.
 pub data TenthsOfAmpere {}

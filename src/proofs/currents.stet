@@ -13,7 +13,7 @@ spec fn parts_in(
 }
 
 spec fn is_sum(
-  sum: Parts,
+  sum: PerPhase<PartsOfAmpere>,
   loads: [Load],
   subpanels: [Panel],
   category: Int,
@@ -24,13 +24,26 @@ spec fn is_sum(
     and sum.c == parts_in(loads, subpanels, category, :c, voltages)
 }
 
-spec fn is_drawn_below(sum: Parts, panel: Panel, category: Int, voltages: Voltages) -> Bool {
+proof fn tally_is_in_parts(raw: [PerPhase<PartsOfAmpere>], loads: [Load], voltages: Voltages) {
+  require every category, sum in raw {
+    tally.is_tally(sum, loads, category, parts_per_va(voltages))
+  }
+
+  claim every category, sum in raw { is_sum(sum, loads, [], category, voltages) }
+}
+
+spec fn is_drawn_below(
+  sum: PerPhase<PartsOfAmpere>,
+  panel: Panel,
+  category: Int,
+  voltages: Voltages,
+) -> Bool {
   sum.a == parts_below(panel, category, :a, voltages)
     and sum.b == parts_below(panel, category, :b, voltages)
     and sum.c == parts_below(panel, category, :c, voltages)
 }
 
-spec fn term_of_row(row: Row<Va>, raw: [Parts], phase: Phase) -> Term {
+spec fn term_of_row(row: Row<Va>, raw: [PerPhase<PartsOfAmpere>], phase: Phase) -> Term {
   parts = if row.category < raw.size { raw[row.category].on(phase) } else { 0 }
   Term {
     numerator: parts * (row.reduced.a + row.reduced.b + row.reduced.c),
@@ -38,14 +51,14 @@ spec fn term_of_row(row: Row<Va>, raw: [Parts], phase: Phase) -> Term {
   }
 }
 
-spec fn terms_of_rows(rows: [Row<Va>], raw: [Parts], phase: Phase) -> [Term] {
+spec fn terms_of_rows(rows: [Row<Va>], raw: [PerPhase<PartsOfAmpere>], phase: Phase) -> [Term] {
   rows.map(row => term_of_row(row, raw, phase))
 }
 
 // The report's rows have just the totals that the terms are defined by.
 proof fn rows_give_the_terms(
   rows: [Row<Va>],
-  raw: [Parts],
+  raw: [PerPhase<PartsOfAmpere>],
   panel: Panel,
   categories: [Category],
   voltages: Voltages,

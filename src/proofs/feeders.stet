@@ -17,6 +17,11 @@ spec fn is_sum(
     and sixths.c == sixths_in(loads, subpanels, category, :c)
 }
 
+proof fn tally_is_in_sixths(sixths: [PerPhase<SixthsOfVa>], loads: [Load]) {
+  require every category, sum in sixths { tally.is_tally(sum, loads, category, equal_parts) }
+  claim every category, sum in sixths { is_sum(sum, loads, [], category) }
+}
+
 spec fn is_load_below(sixths: PerPhase<SixthsOfVa>, panel: Panel, category: Int) -> Bool {
   sixths.a == sixths_below(panel, category, :a)
     and sixths.b == sixths_below(panel, category, :b)
