@@ -31,7 +31,6 @@
 - A product is a power if one side is, or else a percentage if one side is. A quotient has the kind
   of its left side, but a power divided by a power is a plain number. Two powers can't be
   multiplied, and only a power can be divided by a power.
-- A file with no panels is a mistake.
 - Volts and amperes are written in digits alone, so `20.0 A` is a mistake, and `1.000 A` can't be
   taken for 1 A. A breaker size may be listed twice.
 - The schedule shows the higher voltage first. Volts have commas, as its other figures do:
