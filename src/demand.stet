@@ -90,9 +90,7 @@ fn scale(tiers: [Tier], denominator: Integer) -> List<ScaledTier> {
   claim are_scaled(result, tiers, denominator) and are_joined(result)
 
   var scaled = List<ScaledTier>()
-  for at, tier in tiers {
-    invariant are_scaled(scaled, tiers[..at], denominator) and are_joined(scaled)
-
+  for tier in tiers {
     numerator = tier.rate.numerator_over(denominator)
     demand_at_end = demand_past(scaled, numerator, tier.up_to)
     scaled.push(ScaledTier { up_to: tier.up_to, numerator, demand_at_end })

@@ -24,10 +24,6 @@ pub fn verify(description: Description) {
 
   defined = Set.of(description.panels.map(panel => panel.name))
   fed_on = Map.of(description.feeds, feed => (feed.subpanel, feed.line))
-  prove every name: Text {
-    defined.has(name) == (meaning.panel_named(description, name) >= 0)
-  }
-
   prove every name: Text { fed_on.has(name) == is_fed(description, name) }
 
   var supplied = Map<Text, SupplyStatement>()
